@@ -1,5 +1,5 @@
 import ./shape { shape_of }
-import ./text { Alignment }
+import ./text { Alignment, Rules }
 
 // Returns the positions of a base and a reading whose glyphs have these widths.
 fn positions(base: [Length], reading: [Length], alignment: Alignment) -> (List<Int>, List<Int>) {
@@ -8,7 +8,7 @@ fn positions(base: [Length], reading: [Length], alignment: Alignment) -> (List<I
     reading: reading.map(width => Glyph { text: "r", width }),
   }
 
-  placed = place_cluster(cluster, shape_of(cluster, alignment), 0)
+  placed = place_cluster(cluster, shape_of(cluster, Rules { alignment }), 0)
   (placed.base.map(glyph => glyph.x), placed.reading.map(glyph => glyph.x))
 }
 

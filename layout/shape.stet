@@ -1,6 +1,6 @@
 // Aligns one cluster's reading with its base, without regard to its neighbors.
 
-import ./text { Alignment, Cluster, Glyph, total_width }
+import ./text { Cluster, Glyph, Rules, total_width }
 
 // From the start of a tier's first glyph to the end of its last.
 pub data Span { start: Int, end: Int }
@@ -8,7 +8,8 @@ pub data Span { start: Int, end: Int }
 // Where the two tiers lie in a box that's as wide as the wider of them.
 pub data Shape { width: Int, base: Span, reading: Span }
 
-pub fn shape_of(cluster: Cluster, alignment: Alignment) -> Shape {
+pub fn shape_of(cluster: Cluster, rules: Rules) -> Shape {
+  alignment = cluster.alignment else rules.alignment
   width = max(total_width(cluster.base), total_width(cluster.reading))
   Shape {
     width,

@@ -6,8 +6,17 @@ pub const max_length = 0xffff_ffff
 // A distance along a line, in any unit that's fine enough to round to, such as 1/64 of a pixel.
 pub type Length = Int where 0 <= it <= max_length
 
-// One character as a reader sees it, with any accents. Its text is only passed through.
-pub data Glyph { text: Text, width: Length }
+// How a kind of base character behaves. The default suits kanji, which no neighbor may overhang.
+pub data Class {
+  // How far the reading before this character may lean over its start, and the reading after it
+  // over its end. An amount beyond the character's width counts as that width.
+  overhang_start: Length = 0,
+  overhang_end: Length = 0,
+}
+
+// One character as a reader sees it, with any accents. Its text is only passed through, and its
+// class only matters in a base.
+pub data Glyph { text: Text, width: Length, class: Class = Class {} }
 
 // What to do when a reading and its base differ in width. They share a center in every case.
 // Spreading puts equal spaces between the glyphs, and half as much at each end.
@@ -17,6 +26,17 @@ pub type Alignment =
   | spread_both  // As spread, and a short base is also spread under its reading.
 
 // Base characters and the reading that they share, if any. A cluster is never split.
-pub data Cluster { base: List<Glyph>, reading: List<Glyph> = [] } where base.size > 0
+pub data Cluster {
+  base: List<Glyph>,
+  reading: List<Glyph> = [],
+  alignment: Alignment? = none,  // This overrides the alignment in Rules.
+} where base.size > 0
+
+pub fn Cluster.has_reading(self) -> Bool { @reading.size > 0 }
+
+pub data Rules {
+  alignment: Alignment = :center,
+  reading_gap: Length = 0,  // The least space between two readings.
+}
 
 pub fn total_width(glyphs: [Glyph]) -> Int { glyphs.sum(glyph => glyph.width) }

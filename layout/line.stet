@@ -1,0 +1,31 @@
+// Sets clusters on one line.
+
+import ./pen { Pen }
+import ./placed { PlacedCluster, PlacedGlyph, place_cluster }
+import ./shape { shape_of }
+import ./text { Cluster, Rules }
+
+pub data Line {
+  clusters: List<PlacedCluster>,
+  width: Int,  // How far the longer tier reaches.
+}
+
+// Every base character on the line, in order.
+pub fn Line.base_tier(self) -> List<PlacedGlyph> { @clusters.flat_map(cluster => cluster.base) }
+
+// Every glyph of every reading on the line, in order.
+pub fn Line.reading_tier(self) -> List<PlacedGlyph> {
+  @clusters.flat_map(cluster => cluster.reading)
+}
+
+pub fn set_line(clusters: [Cluster], rules: Rules) -> Line {
+  var placed = List<PlacedCluster>(), pen = Pen {}
+  placed.reserve(clusters.size)
+  for cluster in clusters {
+    shape = shape_of(cluster, rules)
+    x = pen.advance(cluster, shape, rules)
+    placed.push(place_cluster(cluster, shape, x))
+  }
+
+  Line { clusters: placed, width: pen.width }
+}

@@ -1,0 +1,66 @@
+import ./text { Class, Glyph, Length }
+
+// A kanji of 20 units, under a reading of so many glyphs of 10 units.
+fn kanji(reading_size: Size, class: Class = Class {}) -> Cluster {
+  Cluster {
+    base: [Glyph { text: "字", width: 20, class }],
+    reading: List.filled(reading_size, Glyph { text: "じ", width: 10 }),
+  }
+}
+
+fn kana(overhang_start: Length, overhang_end: Length, width: Length = 20) -> Cluster {
+  Cluster { base: [Glyph { text: "の", width, class: Class { overhang_start, overhang_end } }] }
+}
+
+// Returns where each base character starts, and where each reading does.
+fn starts(clusters: [Cluster], reading_gap: Length = 0) -> (List<Int>, List<Int>) {
+  line = set_line(clusters, Rules { reading_gap })
+  readings = line.clusters.filter_map(cluster => cluster.reading.first()?.x)
+  (line.base_tier().map(glyph => glyph.x), readings)
+}
+
+test "readings that fit add no space" {
+  expect starts([kanji(2), kanji(1), kanji(0)]) == ([0, 20, 40], [0, 25])
+}
+
+test "a long reading leans over willing neighbors" {
+  expect starts([kana(10, 10), kanji(4), kana(10, 10)]) == ([0, 20, 40], [10])
+}
+
+test "space is added beside unwilling neighbors" {
+  expect starts([kanji(0), kanji(4), kanji(0)]) == ([0, 30, 60], [20])
+}
+
+test "space makes up what the neighbors don't allow, and each side has its own amount" {
+  expect starts([kana(9, 3), kanji(4), kana(6, 1)]) == ([0, 27, 51], [17])
+}
+
+test "a reading doesn't reach past a narrow neighbor" {
+  narrow = kana(50, 50, width: 4)
+  clusters = [kana(10, 10), narrow, kanji(4), narrow, kana(10, 10)]
+  expect starts(clusters) == ([0, 20, 30, 56, 60], [20])
+}
+
+test "two readings that lean over one character don't meet" {
+  clusters = [kanji(5), kana(20, 20), kanji(5)]
+  expect starts(clusters) == ([15, 35, 65], [0, 50])
+  expect starts(clusters, reading_gap: 7) == ([15, 35, 72], [0, 57])
+}
+
+test "a willing neighbor's own reading is left clear" {
+  willing = Class { overhang_start: 10, overhang_end: 10 }
+  expect starts([kanji(1, willing), kanji(4), kanji(1, willing)]) == ([0, 25, 50], [5, 15, 55])
+}
+
+test "a long reading stays inside both ends of its line" {
+  line = set_line([kanji(4)], Rules { reading_gap: 7 })
+  expect line.base_tier() == [PlacedGlyph { text: "字", x: 10, width: 20 }]
+  expect line.reading_tier().map(glyph => glyph.x) == [0, 10, 20, 30]
+  expect line.width == 40
+}
+
+test "a cluster's own alignment overrides the rules" {
+  word = Cluster { base: [Glyph { text: "word", width: 40 }], reading: kanji(2).reading }
+  line = set_line([word, Cluster { ..word, alignment: :center }], Rules { alignment: :spread })
+  expect line.reading_tier().map(glyph => glyph.x) == [5, 25, 50, 60]
+}

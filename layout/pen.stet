@@ -1,0 +1,37 @@
+// Decides how close a cluster may come to those before it on a line.
+//
+// Each cluster goes as early as the rules allow. So a long reading leans as far as its neighbors
+// let it, and whatever it still needs shows up as space beside its base.
+
+import ./shape { Shape }
+import ./text { Cluster, Rules }
+
+// All that the rest of a line needs to know about the clusters that are on it so far.
+pub data Pen {
+  base_end: Int = 0,
+  reading_end: Int = 0,
+  next_reading: Int = 0,  // The earliest that another reading may start.
+  width: Int = 0,
+}
+
+// Moves past one more cluster, and returns where its box starts.
+pub fn Pen.advance(edit self, cluster: Cluster, shape: Shape, rules: Rules) -> Int {
+  x = @earliest_start(cluster, shape)
+  last = cluster.base[cluster.base.size - 1]
+  @base_end = x + shape.base.end
+  @next_reading = max(@next_reading, @base_end - min(last.class.overhang_end, last.width))
+  if cluster.has_reading() {
+    @reading_end = x + shape.reading.end
+    @next_reading = max(@next_reading, @reading_end + rules.reading_gap)
+  }
+
+  @width = max(@base_end, @reading_end)
+  x
+}
+
+fn Pen.earliest_start(self, cluster: Cluster, shape: Shape) -> Int {
+  first = cluster.base[0]
+  next_base = max(@base_end, @reading_end - min(first.class.overhang_start, first.width))
+  x = next_base - shape.base.start
+  if cluster.has_reading() { max(x, @next_reading - shape.reading.start) } else { x }
+}
