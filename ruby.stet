@@ -2,6 +2,7 @@
 
 pub module
 
+import ./layout/breaking
 import ./layout/line
 import ./layout/placed
 import ./layout/text
@@ -18,3 +19,18 @@ pub type Rules = text.Rules
 pub type PlacedGlyph = placed.PlacedGlyph
 pub type PlacedCluster = placed.PlacedCluster
 pub type Line = line.Line
+pub type TooWide = breaking.TooWide
+
+// Breaks a paragraph into lines, each as full as the rules allow, and places both of its tiers.
+// It fails if some text that can't be split is too wide for a line of its own.
+pub fn lay_out(clusters: [Cluster], line_width: Length, rules: Rules = Rules {}) -> List<Line>
+    fails TooWide {
+  var lines = List<Line>(), start: Size = 0
+  while start < clusters.size {
+    end = breaking.line_end(clusters, start, line_width, rules)
+    lines.push(line.set_line(clusters, start, end, rules))
+    start = end
+  }
+
+  lines
+}

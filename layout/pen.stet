@@ -17,7 +17,7 @@ pub data Pen {
 // Moves past one more cluster, and returns where its box starts.
 pub fn Pen.advance(edit self, cluster: Cluster, shape: Shape, rules: Rules) -> Int {
   x = @earliest_start(cluster, shape)
-  last = cluster.base[cluster.base.size - 1]
+  last = cluster.last()
   @base_end = x + shape.base.end
   @next_reading = max(@next_reading, @base_end - min(last.class.overhang_end, last.width))
   if cluster.has_reading() {
@@ -30,7 +30,7 @@ pub fn Pen.advance(edit self, cluster: Cluster, shape: Shape, rules: Rules) -> I
 }
 
 fn Pen.earliest_start(self, cluster: Cluster, shape: Shape) -> Int {
-  first = cluster.base[0]
+  first = cluster.first()
   next_base = max(@base_end, @reading_end - min(first.class.overhang_start, first.width))
   x = next_base - shape.base.start
   if cluster.has_reading() { max(x, @next_reading - shape.reading.start) } else { x }

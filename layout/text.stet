@@ -12,6 +12,8 @@ pub data Class {
   // over its end. An amount beyond the character's width counts as that width.
   overhang_start: Length = 0,
   overhang_end: Length = 0,
+  may_begin_line: Bool = true,  // False for a closing bracket or a full stop.
+  may_end_line: Bool = true,    // False for an opening bracket.
 }
 
 // One character as a reader sees it, with any accents. Its text is only passed through, and its
@@ -33,6 +35,10 @@ pub data Cluster {
 } where base.size > 0
 
 pub fn Cluster.has_reading(self) -> Bool { @reading.size > 0 }
+
+// The base characters that a cluster's neighbors meet.
+pub fn Cluster.first(self) -> read Glyph { @base[0] }
+pub fn Cluster.last(self) -> read Glyph { @base[@base.size - 1] }
 
 pub data Rules {
   alignment: Alignment = :center,

@@ -1,0 +1,86 @@
+// Lays out real sentences, as a user of the package would.
+
+import ruby { Class, Cluster, Glyph, Length, Rules, TooWide }
+
+table class_of(character: Char) -> Class {
+  '「'         => Class { may_end_line: false }
+  '」' or '。' => Class { may_begin_line: false }
+  'ぁ'..='ん'  => Class { overhang_start: 10, overhang_end: 10 }
+  else         => Class {}
+}
+
+fn base(text: Str) -> List<Glyph> {
+  text.char_list().map(c => Glyph { text: "{c}", width: 20, class: class_of(c) })
+}
+
+fn small(text: Str) -> List<Glyph> { text.char_list().map(c => Glyph { text: "{c}", width: 10 }) }
+
+fn plain(text: Str) -> List<Cluster> { base(text).map(glyph => Cluster { base: [glyph] }) }
+
+fn word(text: Str, reading: Str) -> List<Cluster> {
+  [Cluster { base: base(text), reading: small(reading) }]
+}
+
+// Returns each line as "base/readings".
+fn wrap(clusters: [Cluster], line_width: Length, rules: Rules = Rules {}) -> List<Text> {
+  ruby.lay_out(clusters, line_width, rules)
+    .map(line => { "{text_of(line.base_tier())}/{text_of(line.reading_tier())}" })
+}
+
+fn text_of(glyphs: [ruby.PlacedGlyph]) -> Text { glyphs.map(glyph => glyph.text).join("") }
+
+test "an empty paragraph has no lines" { expect wrap([], each(0, 100)).is_empty() }
+
+test "a line takes text that fits exactly, and no more" {
+  expect wrap(plain("あいうえお"), 60) == ["あいう/", "えお/"]
+  expect wrap(plain("あいうえお"), 59) == ["あい/", "うえ/", "お/"]
+}
+
+test "a whole word moves to the next line with its reading" {
+  expect wrap(plain("さて") + word("今日", "きょう") + plain("は"), 60)
+    == ["さて/", "今日は/きょう"]
+}
+
+test "a reading that would hang past the line's end moves on, though its base would fit" {
+  clusters = plain("この") + word("志", "こころざし") + plain("を")
+  expect wrap(clusters, 79) == ["この/", "志を/こころざし"]
+  expect wrap(clusters, 80) == ["この志/こころざし", "を/"]
+}
+
+test "brackets and stops keep to the text that they belong to" {
+  expect wrap(plain("あい「うえ」。お"), 60) == ["あい/", "「う/", "え」。/", "お/"]
+}
+
+test "a paragraph may begin and end with any character" {
+  expect wrap(plain("。あ「"), 20) == ["。/", "あ/", "「/"]
+}
+
+test "a reading that's wider than the line is refused" {
+  clusters = plain("この") + word("志", "こころざし") + plain("を")
+  expect wrap(clusters, 49) fails TooWide { start: 2, end: 3, width: 50 }
+}
+
+test "a refusal names all of the text that has to stay together" {
+  expect wrap(plain("あ「い」。う"), 40) fails TooWide { start: 1, end: 5, width: 80 }
+
+  problem = TooWide { start: 1, end: 5, width: 80 }
+  expect "{problem}" == "clusters 1..5 can't be split, and need a line that's 80 wide"
+}
+
+test "the largest lengths don't overflow" {
+  most = ruby.max_length
+  huge = Glyph {
+    text: "大",
+    width: most,
+    class: Class { overhang_start: most, overhang_end: most },
+  }
+
+  rules = Rules { alignment: each(ruby.Alignment.all), reading_gap: most }
+  cluster = Cluster { base: [huge], reading: small("おおきい") }
+  expect wrap([cluster, cluster], most, rules) == ["大/おおきい", "大/おおきい"]
+  expect wrap(
+    [Cluster { base: [huge, huge], reading: [huge, huge, huge] }],
+    most,
+    rules,
+  ) fails TooWide { start: 0, end: 1, width: 0x2_ffff_fffd }
+}
