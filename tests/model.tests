@@ -1,0 +1,194 @@
+// Compares the package with a slow model. The model slides each cluster along the line, a unit at a
+// time, until no pair of glyphs breaks a rule, and it tries every place where a line could end.
+
+import random
+import ruby { Alignment, Class, Cluster, Glyph, Line, PlacedCluster, PlacedGlyph, Rules, TooWide }
+
+// Small lengths make ties and exact fits common.
+type Small = Int where 0 <= it <= 9
+type LineWidth = Int where 0 <= it <= 120
+
+// Most characters allow a break, or few paragraphs could be set at all.
+type Kind = letter | ideograph | digit | opening | closing
+
+type Character { width: Small, overhang_start: Small, overhang_end: Small, kind: Kind }
+
+type Sample { base: List<Character>, reading: List<Small>, alignment: Alignment? }
+  where 1 <= base.size <= 3 and reading.size <= 5
+
+fn Character.glyph(self, text: Str) -> Glyph {
+  class = Class {
+    overhang_start: @overhang_start,
+    overhang_end: @overhang_end,
+    may_begin_line: @kind is not :closing,
+    may_end_line: @kind is not :opening,
+  }
+
+  Glyph { text, width: @width, class }
+}
+
+// Each glyph has a text of its own, so that a swap would show.
+fn Sample.cluster(self, number: Int) -> Cluster {
+  Cluster {
+    base: List.filled_by(@base.size, at => @base[at].glyph("B{number}.{at}")),
+    reading: List.filled_by(@reading.size, at => Glyph {
+      text: "r{number}.{at}",
+      width: @reading[at],
+    }),
+    alignment: @alignment,
+  }
+}
+
+fn model_tier(glyphs: [Glyph], x: Int, room: Int, is_spread: Bool) -> List<PlacedGlyph> {
+  count = glyphs.size
+  spare = room - glyphs.sum(glyph => glyph.width)
+  List.filled_by(count, at => {
+    space = if is_spread and count > 1 {
+      margin = spare / count / 2
+      margin + (spare - 2 * margin) * at / (count - 1)
+    } else {
+      spare / 2
+    }
+
+    before = glyphs[..at].sum(glyph => glyph.width)
+    PlacedGlyph { text: glyphs[at].text, x: x + before + space, width: glyphs[at].width }
+  })
+}
+
+fn model_cluster(cluster: Cluster, x: Int, rules: Rules) -> PlacedCluster {
+  room = max(cluster.base.sum(glyph => glyph.width), cluster.reading.sum(glyph => glyph.width))
+  (spreads_base, spreads_reading) = match cluster.alignment else rules.alignment {
+    :center => (false, false)
+    :spread => (false, true)
+    :spread_both => (true, true)
+  }
+
+  PlacedCluster {
+    base: model_tier(cluster.base, x, room, spreads_base),
+    reading: model_tier(cluster.reading, x, room, spreads_reading),
+  }
+}
+
+// Says whether the last of the placed clusters keeps the rules with all of the others.
+fn is_allowed(clusters: [Cluster], placed: [PlacedCluster], rules: Rules) -> Bool {
+  last = placed.size - 1
+  right = placed[last]
+  if (right.base + right.reading).any(glyph => glyph.x < 0) { return false }
+
+  for at, left in placed[..last] {
+    for i, a in left.base {
+      is_neighbor = at == last - 1 and i == left.base.size - 1
+      allowed = if is_neighbor { min(clusters[at].base[i].class.overhang_end, a.width) } else { 0 }
+      if right.base.any(b => overlap(a, b) > 0) { return false }
+      if right.reading.any(b => overlap(a, b) > allowed) { return false }
+    }
+
+    for i, b in right.base {
+      is_neighbor = at == last - 1 and i == 0
+      allowed = if is_neighbor {
+        min(clusters[last].base[i].class.overhang_start, b.width)
+      } else {
+        0
+      }
+
+      if left.reading.any(a => overlap(a, b) > allowed) { return false }
+    }
+
+    for b in right.reading {
+      if left.reading.any(a => overlap(a, b) > -rules.reading_gap) { return false }
+    }
+  }
+
+  true
+}
+
+fn overlap(left: PlacedGlyph, right: PlacedGlyph) -> Int { left.x + left.width - right.x }
+
+fn model_line(clusters: [Cluster], start: Size, end: Size, rules: Rules) -> Line {
+  var placed = List<PlacedCluster>(), width = 0
+  for cluster in clusters[start..end] {
+    var x = 0
+    placed.push(model_cluster(cluster, x, rules))
+    while not is_allowed(clusters[start..end], placed, rules) {
+      x += 1
+      placed[placed.size - 1] = model_cluster(cluster, x, rules)
+    }
+
+    latest = placed[placed.size - 1]
+    for glyph in latest.base + latest.reading { width = max(width, glyph.x + glyph.width) }
+  }
+
+  Line { start, clusters: placed, width }
+}
+
+fn model_layout(clusters: [Cluster], line_width: Int, rules: Rules) -> List<Line> {
+  var lines = List<Line>(), start = 0
+  while start < clusters.size {
+    ends = List.filled_by(clusters.size - start, at => start + at + 1)
+    breaks = ends.filter(end => {
+      if end == clusters.size { return true }
+      before = clusters[end - 1].base
+      before[before.size - 1].class.may_end_line and clusters[end].base[0].class.may_begin_line
+    })
+
+    candidates = breaks.map(end => model_line(clusters, start, end, rules))
+    best = candidates.last_where(line => line.width <= line_width)
+      else fail TooWide { start, end: breaks[0], width: candidates[0].width }
+
+    lines.push(best)
+    start += best.clusters.size
+  }
+
+  lines
+}
+
+// Returns the number of lines, or none if the paragraph was rightly refused.
+fn compare(samples: [Sample], line_width: LineWidth, rules: Rules) -> Size? {
+  clusters = List.filled_by(samples.size, at => samples[at].cluster(at))
+  expected = model_layout(clusters, line_width, rules) catch problem {
+    expect ruby.lay_out(clusters, line_width, rules) fails problem
+    return none
+  }
+
+  expect ruby.lay_out(clusters, line_width, rules) == expected
+  expected.size
+}
+
+type Samples = List<Sample> where it.size <= 8
+
+test "a layout agrees with the model" (
+  samples: Samples,
+  line_width: LineWidth,
+  rules: Rules,
+  reading_gap: Small,
+) {
+  _ = compare(samples, line_width, Rules { ..rules, reading_gap })
+}
+
+fn random_sample(edit rng: random.Rng) -> Sample {
+  base = List.filled_by(1 + rng.below(3), _ => Character {
+    width: rng.below(7),
+    overhang_start: rng.below(8),
+    overhang_end: rng.below(8),
+    kind: Kind.all[rng.below(Kind.all.size)],
+  })
+
+  reading_size = if rng.below(3) == 0 { 0 } else { 1 + rng.below(5) }
+  reading: List<Small> = List.filled_by(reading_size, _ => rng.below(10))
+  Sample { base, reading, alignment: Alignment.all.get(rng.below(9)) }
+}
+
+test "crowded paragraphs agree with the model" {
+  var rng = random.new(4051), wrapped = 0, refused = 0
+  for _ in 0..1000 {
+    samples = List.filled_by(8, _ => random_sample(edit rng))
+    rules = Rules { alignment: Alignment.all[rng.below(3)], reading_gap: rng.below(3) }
+    match compare(samples, rng.below(121), rules) {
+      some(line_count) => if line_count > 1 { wrapped += 1 }
+      none => refused += 1
+    }
+  }
+
+  // Both outcomes have to be common, or this test shows little.
+  expect wrapped > 400 and refused > 100
+}
