@@ -8,7 +8,7 @@ import ./text { Cluster, Rules }
 pub data Line {
   start: Size,  // The index of the line's first cluster in its paragraph.
   clusters: List<PlacedCluster>,
-  width: Int,  // How far the longer tier reaches.
+  width: Int,  // How far the longer tier reaches, without any characters at its end that may hang.
 }
 
 // The index after the line's last cluster.

@@ -11,7 +11,7 @@ pub data Pen {
   base_end: Int = 0,
   reading_end: Int = 0,
   next_reading: Int = 0,  // The earliest that another reading may start.
-  width: Int = 0,
+  width: Int = 0,         // The room that the line needs if it ends here.
 }
 
 // Moves past one more cluster, and returns where its box starts.
@@ -25,7 +25,7 @@ pub fn Pen.advance(edit self, cluster: Cluster, shape: Shape, rules: Rules) -> I
     @next_reading = max(@next_reading, @reading_end + rules.reading_gap)
   }
 
-  @width = max(@base_end, @reading_end)
+  if not cluster.may_hang() { @width = max(@base_end, @reading_end) }
   x
 }
 

@@ -14,6 +14,10 @@ pub data Class {
   overhang_end: Length = 0,
   may_begin_line: Bool = true,  // False for a closing bracket or a full stop.
   may_end_line: Bool = true,    // False for an opening bracket.
+
+  // Whether this character needs no room when it ends a line, like a space between words. It's
+  // still placed, perhaps past the line's end. A character that has a reading never hangs.
+  may_hang: Bool = false,
 }
 
 // One character as a reader sees it, with any accents. Its text is only passed through, and its
@@ -35,6 +39,10 @@ pub data Cluster {
 } where base.size > 0
 
 pub fn Cluster.has_reading(self) -> Bool { @reading.size > 0 }
+
+pub fn Cluster.may_hang(self) -> Bool {
+  not @has_reading() and @base.all(glyph => glyph.class.may_hang)
+}
 
 // The base characters that a cluster's neighbors meet.
 pub fn Cluster.first(self) -> read Glyph { @base[0] }

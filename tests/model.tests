@@ -9,7 +9,7 @@ type Small = Int where 0 <= it <= 9
 type LineWidth = Int where 0 <= it <= 120
 
 // Most characters allow a break, or few paragraphs could be set at all.
-type Kind = letter | ideograph | digit | opening | closing
+type Kind = letter | ideograph | digit | opening | closing | space
 
 type Character { width: Small, overhang_start: Small, overhang_end: Small, kind: Kind }
 
@@ -22,6 +22,7 @@ fn Character.glyph(self, text: Str) -> Glyph {
     overhang_end: @overhang_end,
     may_begin_line: @kind is not :closing,
     may_end_line: @kind is not :opening,
+    may_hang: @kind is :space,
   }
 
   Glyph { text, width: @width, class }
@@ -114,6 +115,7 @@ fn model_line(clusters: [Cluster], start: Size, end: Size, rules: Rules) -> Line
       placed[placed.size - 1] = model_cluster(cluster, x, rules)
     }
 
+    if cluster.reading.is_empty() and cluster.base.all(glyph => glyph.class.may_hang) { continue }
     latest = placed[placed.size - 1]
     for glyph in latest.base + latest.reading { width = max(width, glyph.x + glyph.width) }
   }

@@ -5,6 +5,7 @@ import ruby { Class, Cluster, Glyph, Length, Rules, TooWide }
 table class_of(character: Char) -> Class {
   '「'         => Class { may_end_line: false }
   '」' or '。' => Class { may_begin_line: false }
+  '、' or ' '  => Class { may_begin_line: false, may_hang: true, overhang_start: 20 }
   'ぁ'..='ん'  => Class { overhang_start: 10, overhang_end: 10 }
   else         => Class {}
 }
@@ -53,6 +54,24 @@ test "brackets and stops keep to the text that they belong to" {
 
 test "a paragraph may begin and end with any character" {
   expect wrap(plain("。あ「"), 20) == ["。/", "あ/", "「/"]
+}
+
+test "a comma hangs past the line's end, and isn't counted in its width" {
+  lines = ruby.lay_out(plain("あい、う"), 40)
+  expect lines.map(line => (line.start, line.end(), line.width)) == [(0, 3, 40), (3, 4, 20)]
+  expect lines[0].base_tier().map(glyph => glyph.x) == [0, 20, 40]
+}
+
+test "spaces take room between words, but not at a break" {
+  clusters = word("el", "the") + plain("  ") + word("sol", "sun")
+  expect wrap(clusters, 140) == ["el  sol/thesun"]
+  expect wrap(clusters, each(60, 139)) == ["el  /the", "sol/sun"]
+}
+
+test "a reading can't follow a hanging character past the line's end" {
+  expect wrap(plain("この") + word("志", "こころざし") + plain("、"), 79)
+    == ["この/", "志、/こころざし"]
+  expect wrap(plain("あい") + word("、", "てん"), 40) == ["あ/", "い、/てん"]
 }
 
 test "a reading that's wider than the line is refused" {
