@@ -23,7 +23,9 @@ pub fn line_end(clusters: [Cluster], start: Size, line_width: Length, rules: Rul
     if may_break_after(clusters, last) { return last + 1 }
   }
 
-  end = next_break(clusters, start)
+  if rules.may_force_breaks and limit > start { return limit }
+
+  end = if rules.may_force_breaks { start + 1 } else { next_break(clusters, start) }
   fail TooWide { start, end, width: natural_width(clusters[start..end], rules) }
 }
 

@@ -51,6 +51,10 @@ pub fn Cluster.last(self) -> read Glyph { @base[@base.size - 1] }
 pub data Rules {
   alignment: Alignment = :center,
   reading_gap: Length = 0,  // The least space between two readings.
+
+  // If the classes leave no way to end a line, this ends it after the last cluster that fits, where
+  // the layout would otherwise fail. It never splits a cluster.
+  may_force_breaks: Bool = false,
 }
 
 pub fn total_width(glyphs: [Glyph]) -> Int { glyphs.sum(glyph => glyph.width) }

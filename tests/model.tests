@@ -133,9 +133,15 @@ fn model_layout(clusters: [Cluster], line_width: Int, rules: Rules) -> List<Line
       before[before.size - 1].class.may_end_line and clusters[end].base[0].class.may_begin_line
     })
 
-    candidates = breaks.map(end => model_line(clusters, start, end, rules))
-    best = candidates.last_where(line => line.width <= line_width)
-      else fail TooWide { start, end: breaks[0], width: candidates[0].width }
+    var candidates = breaks.map(end => model_line(clusters, start, end, rules))
+    if rules.may_force_breaks and candidates.all(line => line.width > line_width) {
+      candidates = ends.map(end => model_line(clusters, start, end, rules))
+    }
+
+    best = candidates.last_where(line => line.width <= line_width) else {
+      shortest = candidates[0]
+      fail TooWide { start, end: start + shortest.clusters.size, width: shortest.width }
+    }
 
     lines.push(best)
     start += best.clusters.size
@@ -184,7 +190,12 @@ test "crowded paragraphs agree with the model" {
   var rng = random.new(4051), wrapped = 0, refused = 0
   for _ in 0..1000 {
     samples = List.filled_by(8, _ => random_sample(edit rng))
-    rules = Rules { alignment: Alignment.all[rng.below(3)], reading_gap: rng.below(3) }
+    rules = Rules {
+      alignment: Alignment.all[rng.below(3)],
+      reading_gap: rng.below(3),
+      may_force_breaks: rng.below(2) == 0,
+    }
+
     match compare(samples, rng.below(121), rules) {
       some(line_count) => if line_count > 1 { wrapped += 1 }
       none => refused += 1

@@ -86,6 +86,17 @@ test "a refusal names all of the text that has to stay together" {
   expect "{problem}" == "clusters 1..5 can't be split, and need a line that's 80 wide"
 }
 
+test "a break is forced only where the classes allow none" {
+  expect wrap(plain("あ「い」。う"), 40, Rules { may_force_breaks: true })
+    == ["あ/", "「い/", "」。/", "う/"]
+}
+
+test "a forced break never splits a word" {
+  expect wrap(plain("「") + word("紫陽花", "あじさい") + plain("」"), 40, Rules {
+    may_force_breaks: true,
+  }) fails TooWide { start: 1, end: 2, width: 60 }
+}
+
 test "the largest lengths don't overflow" {
   most = ruby.max_length
   huge = Glyph {
