@@ -21,6 +21,29 @@ pub type PlacedCluster = placed.PlacedCluster
 pub type Line = line.Line
 pub type TooWide = breaking.TooWide
 
+// Text with no readings, which may break between any two characters whose classes allow it.
+// Join what this and the next two functions return, with `+` or `+=`, to make a paragraph.
+pub fn plain(base: [Glyph]) -> List<Cluster> { base.map(glyph => Cluster { base: [glyph] }) }
+
+// A word with one reading for each character, which may be empty. A line may break inside the word,
+// and each reading then follows its own character.
+pub fn per_character(base: [Glyph], readings: [List<Glyph>]) -> List<Cluster> {
+  require readings.size == base.size
+
+  List.filled_by(base.size, at => Cluster { base: [base[at]], reading: readings[at] })
+}
+
+// A word with one reading for all of it. Neither is ever split.
+pub fn whole_word(
+  take base: List<Glyph>,
+  take reading: List<Glyph>,
+  alignment: Alignment? = none,
+) -> List<Cluster> {
+  require base.size > 0
+
+  [Cluster { base, reading, alignment }]
+}
+
 // Breaks a paragraph into lines, each as full as the rules allow, and places both of its tiers.
 // It fails if some text that can't be split is too wide for a line of its own.
 pub fn lay_out(clusters: [Cluster], line_width: Length, rules: Rules = Rules {}) -> List<Line>

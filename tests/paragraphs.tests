@@ -16,11 +16,9 @@ fn base(text: Str) -> List<Glyph> {
 
 fn small(text: Str) -> List<Glyph> { text.char_list().map(c => Glyph { text: "{c}", width: 10 }) }
 
-fn plain(text: Str) -> List<Cluster> { base(text).map(glyph => Cluster { base: [glyph] }) }
+fn plain(text: Str) -> List<Cluster> { ruby.plain(base(text)) }
 
-fn word(text: Str, reading: Str) -> List<Cluster> {
-  [Cluster { base: base(text), reading: small(reading) }]
-}
+fn word(text: Str, reading: Str) -> List<Cluster> { ruby.whole_word(base(text), small(reading)) }
 
 // Returns each line as "base/readings".
 fn wrap(clusters: [Cluster], line_width: Length, rules: Rules = Rules {}) -> List<Text> {
@@ -40,6 +38,17 @@ test "a line takes text that fits exactly, and no more" {
 test "a whole word moves to the next line with its reading" {
   expect wrap(plain("さて") + word("今日", "きょう") + plain("は"), 60)
     == ["さて/", "今日は/きょう"]
+}
+
+test "a word that's read by character splits, and each reading follows its character" {
+  tokyo = ruby.per_character(base("東京"), [small("とう"), small("きょう")])
+  expect wrap(plain("さて") + tokyo + plain("へ"), 60) == ["さて東/とう", "京へ/きょう"]
+}
+
+test "a gloss can stay solid among spread readings" {
+  clusters = word("紫陽花", "あじさい") + ruby.whole_word(base("太陽"), small("sun"), :center)
+  lines = ruby.lay_out(clusters, 100, Rules { alignment: :spread })
+  expect lines[0].reading_tier().map(glyph => glyph.x) == [2, 17, 32, 48, 65, 75, 85]
 }
 
 test "a reading that would hang past the line's end moves on, though its base would fit" {
