@@ -50,9 +50,9 @@ pub fn lay_out(clusters: [Cluster], line_width: Length, rules: Rules = Rules {})
     fails TooWide {
   var lines = List<Line>(), start: Size = 0
   while start < clusters.size {
-    end = breaking.line_end(clusters, start, line_width, rules)
-    lines.push(line.set_line(clusters, start, end, rules))
-    start = end
+    next = line.set_line(clusters, start, line_width, rules)
+    start = next.end()
+    lines.push(next)
   }
 
   lines

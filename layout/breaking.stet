@@ -2,7 +2,7 @@
 
 import ./pen { Pen }
 import ./shape { shape_of }
-import ./text { Cluster, Length, Rules }
+import ./text { Cluster, Rules }
 
 // The clusters start..end have to stay together, and need a line of this width.
 pub data TooWide { start: Size, end: Size, width: Int }
@@ -13,12 +13,11 @@ pub TooWide is Shown {
   }
 }
 
-// Returns the end of the longest line that can begin at start.
-pub fn line_end(clusters: [Cluster], start: Size, line_width: Length, rules: Rules) -> Size {
-  require start < clusters.size
-  claim if succeeds { start < result <= clusters.size }
+// Returns the latest end for a line that has room for the clusters start..limit.
+pub fn line_end(clusters: [Cluster], start: Size, limit: Size, rules: Rules) -> Size {
+  require start < clusters.size, start <= limit <= clusters.size
+  claim if succeeds { start < result <= limit }
 
-  limit = start + count_fitting(clusters[start..], line_width, rules)
   for last in reverse start..limit {
     if may_break_after(clusters, last) { return last + 1 }
   }
@@ -37,18 +36,6 @@ fn may_break_after(clusters: [Cluster], at: Size) -> Bool {
 fn next_break(clusters: [Cluster], start: Size) -> Size {
   for last in start..clusters.size - 1 {
     if may_break_after(clusters, last) { return last + 1 }
-  }
-
-  clusters.size
-}
-
-// Each line is measured afresh, since a reading that could lean back in the middle of a line needs
-// room of its own at the start of one.
-fn count_fitting(clusters: [Cluster], line_width: Length, rules: Rules) -> Size {
-  var pen = Pen {}
-  for at, cluster in clusters {
-    _ = pen.advance(cluster, shape_of(cluster, rules), rules)
-    if pen.width > line_width { return at }
   }
 
   clusters.size

@@ -14,7 +14,7 @@ fn kana(overhang_start: Length, overhang_end: Length, width: Length = 20) -> Clu
 
 // Returns where each base character starts, and where each reading does.
 fn starts(clusters: [Cluster], reading_gap: Length = 0) -> (List<Int>, List<Int>) {
-  line = set_line(clusters, 0, clusters.size, Rules { reading_gap })
+  line = set_line(clusters, 0, 1000, Rules { reading_gap })
   readings = line.clusters.filter_map(cluster => cluster.reading.first()?.x)
   (line.base_tier().map(glyph => glyph.x), readings)
 }
@@ -53,7 +53,7 @@ test "a willing neighbor's own reading is left clear" {
 }
 
 test "a long reading stays inside both ends of its line" {
-  line = set_line([kanji(4)], 0, 1, Rules { reading_gap: 7 })
+  line = set_line([kanji(4)], 0, 40, Rules { reading_gap: 7 })
   expect line.base_tier() == [PlacedGlyph { text: "字", x: 10, width: 20 }]
   expect line.reading_tier().map(glyph => glyph.x) == [0, 10, 20, 30]
   expect line.width == 40
@@ -62,6 +62,6 @@ test "a long reading stays inside both ends of its line" {
 test "a cluster's own alignment overrides the rules" {
   word = Cluster { base: [Glyph { text: "word", width: 40 }], reading: kanji(2).reading }
   clusters = [word, Cluster { ..word, alignment: :center }]
-  line = set_line(clusters, 0, 2, Rules { alignment: :spread })
+  line = set_line(clusters, 0, 80, Rules { alignment: :spread })
   expect line.reading_tier().map(glyph => glyph.x) == [5, 25, 50, 60]
 }

@@ -6,13 +6,12 @@ import ./text { Cluster, Glyph, Rules, total_width }
 pub data Span { start: Int, end: Int }
 
 // Where the two tiers lie in a box that's as wide as the wider of them.
-pub data Shape { width: Int, base: Span, reading: Span }
+pub data Shape { base: Span, reading: Span }
 
 pub fn shape_of(cluster: Cluster, rules: Rules) -> Shape {
   alignment = cluster.alignment else rules.alignment
   width = max(total_width(cluster.base), total_width(cluster.reading))
   Shape {
-    width,
     base: centered_span(cluster.base, width, is_spread: alignment is :spread_both),
     reading: centered_span(cluster.reading, width, is_spread: alignment is not :center),
   }
