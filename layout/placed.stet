@@ -1,6 +1,7 @@
 // What the user gets back: glyphs with positions.
 
-import ./shape { Shape }
+import ./promises { end_of, is_centered, is_row_of, is_whole, solid_width }
+import ./shape { Shape, Span }
 import ./text { Cluster, Glyph, Length, total_width }
 
 // x is the distance from the start of the line to the start of the glyph.
@@ -8,20 +9,47 @@ pub data PlacedGlyph { text: Text, x: Int, width: Length }
 
 pub data PlacedCluster { base: List<PlacedGlyph>, reading: List<PlacedGlyph> }
 
+// The glyphs reach both ends of the span, in a box that starts at x, and go no further.
+pub spec fn fills(placed: [PlacedGlyph], span: Span, x: Int) -> Bool {
+  if placed.is_empty() { return true }
+  placed[0].x == x + span.start
+    and end_of(placed[placed.size - 1]) == x + span.end
+    and every glyph in placed { x + span.start <= glyph.x and end_of(glyph) <= x + span.end }
+}
+
 // Places both tiers of a cluster whose box starts at x.
 pub fn place_cluster(cluster: Cluster, shape: Shape, x: Int) -> PlacedCluster {
+  proved require shape.suits(cluster)
+  claim is_whole(result, cluster) and is_centered(result)
+  claim fills(result.base, shape.base, x) and fills(result.reading, shape.reading, x)
+
   PlacedCluster {
-    base: place_glyphs(cluster.base, x + shape.base.start, x + shape.base.end),
-    reading: place_glyphs(cluster.reading, x + shape.reading.start, x + shape.reading.end),
+    base: place_glyphs(cluster.base, shape.base, x),
+    reading: place_glyphs(cluster.reading, shape.reading, x),
   }
 }
 
-// Fills the room from start to end, with whatever is spare shared out between the glyphs.
-fn place_glyphs(glyphs: [Glyph], start: Int, end: Int) -> List<PlacedGlyph> {
-  spare = end - start - total_width(glyphs)
+// Fills a span, with whatever room is spare shared out between the glyphs.
+fn place_glyphs(glyphs: [Glyph], span: Span, box_x: Int) -> List<PlacedGlyph> {
+  proved require span.suits(glyphs)
+  claim is_row_of(result, glyphs) and fills(result, span, box_x)
+
+  start = box_x + span.start
+  spare = span.end - span.start - total_width(glyphs)
   var placed = List<PlacedGlyph>(), solid_x = start
   placed.reserve(glyphs.size)
   for at, glyph in glyphs {
+    invariant solid_x == start + solid_width(glyphs[..at])
+    invariant is_row_of(placed, glyphs[..at])
+    invariant if at > 0 {
+      placed[0].x == start
+        and end_of(placed[at - 1]) == solid_x + share(at - 1, glyphs.size, spare)
+        and every earlier in placed {
+          start <= earlier.x and end_of(earlier) <= end_of(placed[at - 1])
+        }
+    }
+
+    proof shares_grow(at, glyphs.size, spare)
     x = solid_x + space_before(at, glyphs.size, spare)
     placed.push(PlacedGlyph { text: glyph.text, x, width: glyph.width })
     solid_x += glyph.width
@@ -33,5 +61,18 @@ fn place_glyphs(glyphs: [Glyph], start: Int, end: Int) -> List<PlacedGlyph> {
 // How much of the spare room comes before a glyph. This rounds the total and not each space, so
 // that errors don't build up.
 fn space_before(index: Int, count: Int, spare: Int) -> Int {
+  proved require 0 <= index < count
+  claim result == share(index, count, spare)
+
   if index == 0 { 0 } else { spare * index / (count - 1) }
+}
+
+spec fn share(index: Int, count: Int, spare: Int) -> Int {
+  if count > 1 { spare * index / (count - 1) } else { 0 }
+}
+
+proof fn shares_grow(index: Int, count: Int, spare: Int) {
+  require 0 <= index < count, spare >= 0
+  claim share(index, count, spare) >= 0
+  claim if index > 0 { share(index - 1, count, spare) <= share(index, count, spare) }
 }

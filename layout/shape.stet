@@ -1,5 +1,6 @@
 // Aligns one cluster's reading with its base, without regard to its neighbors.
 
+import ./promises { solid_width }
 import ./text { Cluster, Glyph, Rules, total_width }
 
 // From the start of a tier's first glyph to the end of its last.
@@ -8,7 +9,27 @@ pub data Span { start: Int, end: Int }
 // Where the two tiers lie in a box that's as wide as the wider of them.
 pub data Shape { base: Span, reading: Span }
 
+// The glyphs fit, and any spare room can go between them.
+pub spec fn Span.suits(self, glyphs: [Glyph]) -> Bool {
+  spare = @end - @start - solid_width(glyphs)
+  if glyphs.size > 1 { spare >= 0 } else { spare == 0 }
+}
+
+pub spec fn Span.is_centered_in(self, box_width: Int) -> Bool {
+  @start >= 0 and box_width - 1 <= @start + @end <= box_width
+}
+
+pub spec fn Shape.suits(self, cluster: Cluster) -> Bool {
+  box_width = max(solid_width(cluster.base), solid_width(cluster.reading))
+  @base.suits(cluster.base)
+    and @base.is_centered_in(box_width)
+    and @reading.suits(cluster.reading)
+    and @reading.is_centered_in(box_width)
+}
+
 pub fn shape_of(cluster: Cluster, rules: Rules) -> Shape {
+  claim result.suits(cluster)
+
   alignment = cluster.alignment else rules.alignment
   width = max(total_width(cluster.base), total_width(cluster.reading))
   Shape {
@@ -18,6 +39,9 @@ pub fn shape_of(cluster: Cluster, rules: Rules) -> Shape {
 }
 
 fn centered_span(glyphs: [Glyph], box_width: Int, is_spread: Bool) -> Span {
+  proved require box_width >= solid_width(glyphs)
+  claim result.suits(glyphs) and result.is_centered_in(box_width)
+
   width = total_width(glyphs)
   spare = box_width - width
   if is_spread and glyphs.size > 1 {
