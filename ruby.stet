@@ -3,8 +3,11 @@
 pub module
 
 import ./layout/breaking
-import ./layout/line
+import ./layout/line as setting
 import ./layout/placed
+import ./layout/promises {
+  covers, has_no_overlap, holds_whole_clusters, overhangs_as_permitted, stays_inside,
+}
 import ./layout/text
 
 pub const max_length = text.max_length
@@ -18,7 +21,7 @@ pub type Rules = text.Rules
 
 pub type PlacedGlyph = placed.PlacedGlyph
 pub type PlacedCluster = placed.PlacedCluster
-pub type Line = line.Line
+pub type Line = setting.Line
 pub type TooWide = breaking.TooWide
 
 // Text with no readings, which may break between any two characters whose classes allow it.
@@ -48,12 +51,29 @@ pub fn whole_word(
 // It fails if some text that can't be split is too wide for a line of its own.
 pub fn lay_out(clusters: [Cluster], line_width: Length, rules: Rules = Rules {}) -> List<Line>
     fails TooWide {
+  claim if succeeds { covers(result, clusters.size) }
+  claim if succeeds {
+    every line in result { is_well_set(line, clusters, line_width, rules) }
+  }
+
   var lines = List<Line>(), start: Size = 0
   while start < clusters.size {
-    next = line.set_line(clusters, start, line_width, rules)
-    start = next.end()
-    lines.push(next)
+    invariant start <= clusters.size and covers(lines, start)
+    invariant every done in lines { is_well_set(done, clusters, line_width, rules) }
+
+    line = setting.set_line(clusters, start, line_width, rules)
+    start = line.end()
+    lines.push(line)
   }
 
   lines
+}
+
+spec fn is_well_set(line: Line, clusters: [Cluster], line_width: Int, rules: Rules) -> Bool {
+  if line.start > clusters.size { return false }
+  given = clusters[line.start..]
+  holds_whole_clusters(line.clusters, given)
+    and has_no_overlap(line.clusters, rules.reading_gap)
+    and stays_inside(line.clusters, given, line_width)
+    and overhangs_as_permitted(line.clusters, given)
 }

@@ -3,6 +3,7 @@
 import ./breaking { line_end }
 import ./pen { Pen }
 import ./placed { PlacedCluster, PlacedGlyph, place_cluster }
+import ./promises { has_no_overlap, holds_whole_clusters, overhangs_as_permitted, stays_inside }
 import ./shape { shape_of }
 import ./text { Cluster, Length, Rules }
 
@@ -26,6 +27,11 @@ pub fn Line.reading_tier(self) -> List<PlacedGlyph> {
 // Sets the longest line that can begin at start.
 pub fn set_line(clusters: [Cluster], start: Size, line_width: Length, rules: Rules) -> Line {
   require start < clusters.size
+  claim if succeeds { result.start == start and result.clusters.size > 0 }
+  claim if succeeds { holds_whole_clusters(result.clusters, clusters[start..]) }
+  claim if succeeds { has_no_overlap(result.clusters, rules.reading_gap) }
+  claim if succeeds { overhangs_as_permitted(result.clusters, clusters[start..]) }
+  claim if succeeds { stays_inside(result.clusters, clusters[start..], line_width) }
 
   var draft = fill(clusters[start..], line_width, rules)
   end = line_end(clusters, start, start + draft.placed.size, rules)
@@ -39,8 +45,22 @@ type Draft { placed: List<PlacedCluster>, widths: List<Int> }
 // Each line is measured afresh, since a reading that could lean back in the middle of a line needs
 // room of its own at the start of one.
 fn fill(clusters: [Cluster], line_width: Length, rules: Rules) -> Draft {
+  claim result.widths.size == result.placed.size
+  claim holds_whole_clusters(result.placed, clusters)
+  claim has_no_overlap(result.placed, rules.reading_gap)
+  claim overhangs_as_permitted(result.placed, clusters)
+  claim stays_inside(result.placed, clusters, line_width)
+
   var placed = List<PlacedCluster>(), widths = List<Int>(), pen = Pen {}
-  for cluster in clusters {
+  for at, cluster in clusters {
+    invariant placed.size == at and widths.size == at
+    invariant pen.base_end >= 0 and pen.next_reading >= pen.reading_end >= 0
+    invariant holds_whole_clusters(placed, clusters)
+    invariant every i in 0..at { pen.is_past(placed[i], clusters[i], i == at - 1, rules) }
+    invariant has_no_overlap(placed, rules.reading_gap)
+    invariant overhangs_as_permitted(placed, clusters)
+    invariant stays_inside(placed, clusters, line_width)
+
     shape = shape_of(cluster, rules)
     x = pen.advance(cluster, shape, rules)
     if pen.width > line_width { break }

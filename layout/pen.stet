@@ -3,6 +3,8 @@
 // Each cluster goes as early as the rules allow. So a long reading leans as far as its neighbors
 // let it, and whatever it still needs shows up as space beside its base.
 
+import ./placed { PlacedCluster }
+import ./promises { end_of }
 import ./shape { Shape }
 import ./text { Cluster, Rules }
 
@@ -34,4 +36,26 @@ fn Pen.earliest_start(self, cluster: Cluster, shape: Shape) -> Int {
   next_base = max(@base_end, @reading_end - min(first.class.overhang_start, first.width))
   x = next_base - shape.base.start
   if cluster.has_reading() { max(x, @next_reading - shape.reading.start) } else { x }
+}
+
+// The pen keeps whatever comes next clear of a cluster that's been placed.
+pub spec fn Pen.is_past(
+  self,
+  placed: PlacedCluster,
+  given: Cluster,
+  is_latest: Bool,
+  rules: Rules,
+) -> Bool {
+  if placed.base.size != given.base.size { return false }
+  is_past_reading = every glyph in placed.reading {
+    end_of(glyph) <= @reading_end
+      and end_of(glyph) + rules.reading_gap <= @next_reading
+      and (is_latest or end_of(glyph) <= @base_end)
+  }
+
+  is_past_reading and every k, glyph in placed.base {
+    is_open = is_latest and k == placed.base.size - 1
+    permitted = if is_open { given.base[k].class.overhang_end } else { 0 }
+    end_of(glyph) <= @base_end and end_of(glyph) - permitted <= @next_reading
+  }
 }
