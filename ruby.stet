@@ -6,7 +6,8 @@ import ./layout/breaking
 import ./layout/line as setting
 import ./layout/placed
 import ./layout/promises {
-  covers, has_no_overlap, holds_whole_clusters, overhangs_as_permitted, stays_inside,
+  covers, has_no_overlap, holds_whole_clusters, is_rightly_refused, may_be_line,
+  overhangs_as_permitted, stays_inside,
 }
 import ./layout/text
 
@@ -56,6 +57,12 @@ pub fn lay_out(clusters: [Cluster], line_width: Length, rules: Rules = Rules {})
     every line in result { is_well_set(line, clusters, line_width, rules) }
   }
 
+  claim if fails TooWide(problem) {
+    is_rightly_refused(clusters, problem.start, problem.end, line_width, rules)
+  }
+
+  claim terminates
+
   var lines = List<Line>(), start: Size = 0
   while start < clusters.size {
     invariant start <= clusters.size and covers(lines, start)
@@ -76,4 +83,5 @@ spec fn is_well_set(line: Line, clusters: [Cluster], line_width: Int, rules: Rul
     and has_no_overlap(line.clusters, rules.reading_gap)
     and stays_inside(line.clusters, given, line_width)
     and overhangs_as_permitted(line.clusters, given)
+    and may_be_line(clusters, line.start, line.start + line.clusters.size, rules)
 }

@@ -1,6 +1,7 @@
 // Chooses where lines end.
 
 import ./pen { Pen }
+import ./promises { is_unbreakable, may_be_line, must_stay_together }
 import ./shape { shape_of }
 import ./text { Cluster, Rules }
 
@@ -16,9 +17,19 @@ pub TooWide is Shown {
 // Returns the latest end for a line that has room for the clusters start..limit.
 pub fn line_end(clusters: [Cluster], start: Size, limit: Size, rules: Rules) -> Size {
   require start < clusters.size, start <= limit <= clusters.size
-  claim if succeeds { start < result <= limit }
+  claim if succeeds {
+    start < result <= limit and may_be_line(clusters, start, result, rules)
+  }
+
+  claim if fails TooWide(problem) {
+    problem.start == start
+      and problem.end > limit
+      and must_stay_together(clusters, start, problem.end, rules)
+  }
 
   for last in reverse start..limit {
+    invariant is_unbreakable(clusters, last, limit + 1)
+
     if may_break_after(clusters, last) { return last + 1 }
   }
 
@@ -35,6 +46,8 @@ fn may_break_after(clusters: [Cluster], at: Size) -> Bool {
 
 fn next_break(clusters: [Cluster], start: Size) -> Size {
   for last in start..clusters.size - 1 {
+    invariant is_unbreakable(clusters, start, last + 1)
+
     if may_break_after(clusters, last) { return last + 1 }
   }
 

@@ -1,9 +1,12 @@
 // Sets clusters on one line.
 
-import ./breaking { line_end }
+import ./breaking { TooWide, line_end }
 import ./pen { Pen }
 import ./placed { PlacedCluster, PlacedGlyph, place_cluster }
-import ./promises { has_no_overlap, holds_whole_clusters, overhangs_as_permitted, stays_inside }
+import ./promises {
+  has_no_overlap, holds_whole_clusters, is_rightly_refused, loose_width, may_be_line,
+  overhangs_as_permitted, stays_inside,
+}
 import ./shape { shape_of }
 import ./text { Cluster, Length, Rules }
 
@@ -32,8 +35,19 @@ pub fn set_line(clusters: [Cluster], start: Size, line_width: Length, rules: Rul
   claim if succeeds { has_no_overlap(result.clusters, rules.reading_gap) }
   claim if succeeds { overhangs_as_permitted(result.clusters, clusters[start..]) }
   claim if succeeds { stays_inside(result.clusters, clusters[start..], line_width) }
+  claim if succeeds {
+    may_be_line(clusters, start, start + result.clusters.size, rules)
+  }
+
+  claim if fails TooWide(problem) {
+    is_rightly_refused(clusters, problem.start, problem.end, line_width, rules)
+  }
 
   var draft = fill(clusters[start..], line_width, rules)
+  prove every stop in start..clusters.size + 1 {
+    clusters[start..stop] == clusters[start..][..stop - start]
+  }
+
   end = line_end(clusters, start, start + draft.placed.size, rules)
   draft.placed.truncate(end - start)
   Line { start, clusters: draft.placed, width: draft.widths[end - start - 1] }
@@ -50,6 +64,9 @@ fn fill(clusters: [Cluster], line_width: Length, rules: Rules) -> Draft {
   claim has_no_overlap(result.placed, rules.reading_gap)
   claim overhangs_as_permitted(result.placed, clusters)
   claim stays_inside(result.placed, clusters, line_width)
+  claim every count in result.placed.size + 1..clusters.size + 1 {
+    loose_width(clusters[..count], rules.reading_gap) > line_width
+  }
 
   var placed = List<PlacedCluster>(), widths = List<Int>(), pen = Pen {}
   for at, cluster in clusters {
@@ -60,10 +77,21 @@ fn fill(clusters: [Cluster], line_width: Length, rules: Rules) -> Draft {
     invariant has_no_overlap(placed, rules.reading_gap)
     invariant overhangs_as_permitted(placed, clusters)
     invariant stays_inside(placed, clusters, line_width)
+    invariant pen.width <= line_width
+    invariant max(pen.base_end, pen.next_reading)
+      <= loose_width(clusters[..at], rules.reading_gap) + rules.reading_gap
 
     shape = shape_of(cluster, rules)
     x = pen.advance(cluster, shape, rules)
-    if pen.width > line_width { break }
+    if pen.width > line_width {
+      prove loose_width(clusters[..at + 1], rules.reading_gap) > line_width
+      prove every count in at + 1..clusters.size + 1 {
+        loose_width(clusters[..count], rules.reading_gap) > line_width
+      }
+
+      break
+    }
+
     placed.push(place_cluster(cluster, shape, x))
     widths.push(pen.width)
   }

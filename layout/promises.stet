@@ -3,7 +3,7 @@
 
 import ./line { Line }
 import ./placed { PlacedCluster, PlacedGlyph }
-import ./text { Cluster, Glyph }
+import ./text { Cluster, Glyph, Rules }
 
 pub spec fn end_of(glyph: PlacedGlyph) -> Int { glyph.x + glyph.width }
 
@@ -112,4 +112,40 @@ pub spec fn covers(lines: [Line], count: Int) -> Bool {
 
 spec fn next_start(lines: [Line]) -> Int {
   if lines.last() is some(line) { line.start + line.clusters.size } else { 0 }
+}
+
+// A line may end just before the cluster at this index.
+pub spec fn is_break(clusters: [Cluster], at: Int) -> Bool {
+  if at <= 0 or at >= clusters.size { return at == clusters.size }
+  before = clusters[at - 1].base
+  before[before.size - 1].class.may_end_line and clusters[at].base[0].class.may_begin_line
+}
+
+pub spec fn is_unbreakable(clusters: [Cluster], start: Int, end: Int) -> Bool {
+  every at in start + 1..end { not is_break(clusters, at) }
+}
+
+pub spec fn may_be_line(clusters: [Cluster], start: Int, end: Int, rules: Rules) -> Bool {
+  is_break(clusters, end) or (rules.may_force_breaks and is_unbreakable(clusters, start, end))
+}
+
+pub spec fn must_stay_together(clusters: [Cluster], start: Int, end: Int, rules: Rules) -> Bool {
+  0 <= start < end <= clusters.size
+    and if rules.may_force_breaks { end == start + 1 } else { is_unbreakable(clusters, start, end) }
+}
+
+// The room that clusters would take if nothing leaned, with a gap between each two.
+pub spec fn loose_width(clusters: [Cluster], gap: Int) -> Int {
+  clusters.sum(cluster => max(solid_width(cluster.base), solid_width(cluster.reading)) + gap) - gap
+}
+
+pub spec fn is_rightly_refused(
+  clusters: [Cluster],
+  start: Int,
+  end: Int,
+  line_width: Int,
+  rules: Rules,
+) -> Bool {
+  must_stay_together(clusters, start, end, rules)
+    and loose_width(clusters[start..end], rules.reading_gap) > line_width
 }
