@@ -5,10 +5,7 @@ pub module
 import ./layout/breaking
 import ./layout/line as setting
 import ./layout/placed
-import ./layout/promises {
-  covers, has_no_overlap, holds_whole_clusters, is_rightly_refused, may_be_line,
-  overhangs_as_permitted, stays_inside,
-}
+import ./layout/promises { covers, is_rightly_refused, is_well_placed, may_be_line }
 import ./layout/text
 
 pub const max_length = text.max_length
@@ -77,11 +74,7 @@ pub fn lay_out(clusters: [Cluster], line_width: Length, rules: Rules = Rules {})
 }
 
 spec fn is_well_set(line: Line, clusters: [Cluster], line_width: Int, rules: Rules) -> Bool {
-  if line.start > clusters.size { return false }
-  given = clusters[line.start..]
-  holds_whole_clusters(line.clusters, given)
-    and has_no_overlap(line.clusters, rules.reading_gap)
-    and stays_inside(line.clusters, given, line_width)
-    and overhangs_as_permitted(line.clusters, given)
+  line.start <= clusters.size
+    and is_well_placed(line.clusters, clusters[line.start..], line_width, rules)
     and may_be_line(clusters, line.start, line.start + line.clusters.size, rules)
 }

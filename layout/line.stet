@@ -3,10 +3,7 @@
 import ./breaking { TooWide, line_end }
 import ./pen { Pen }
 import ./placed { PlacedCluster, PlacedGlyph, place_cluster }
-import ./promises {
-  has_no_overlap, holds_whole_clusters, is_rightly_refused, loose_width, may_be_line,
-  overhangs_as_permitted, stays_inside,
-}
+import ./promises { is_rightly_refused, is_well_placed, loose_width, may_be_line }
 import ./shape { shape_of }
 import ./text { Cluster, Length, Rules }
 
@@ -31,10 +28,10 @@ pub fn Line.reading_tier(self) -> List<PlacedGlyph> {
 pub fn set_line(clusters: [Cluster], start: Size, line_width: Length, rules: Rules) -> Line {
   require start < clusters.size
   claim if succeeds { result.start == start and result.clusters.size > 0 }
-  claim if succeeds { holds_whole_clusters(result.clusters, clusters[start..]) }
-  claim if succeeds { has_no_overlap(result.clusters, rules.reading_gap) }
-  claim if succeeds { overhangs_as_permitted(result.clusters, clusters[start..]) }
-  claim if succeeds { stays_inside(result.clusters, clusters[start..], line_width) }
+  claim if succeeds {
+    is_well_placed(result.clusters, clusters[start..], line_width, rules)
+  }
+
   claim if succeeds {
     may_be_line(clusters, start, start + result.clusters.size, rules)
   }
@@ -60,10 +57,7 @@ type Draft { placed: List<PlacedCluster>, widths: List<Int> }
 // room of its own at the start of one.
 fn fill(clusters: [Cluster], line_width: Length, rules: Rules) -> Draft {
   claim result.widths.size == result.placed.size
-  claim holds_whole_clusters(result.placed, clusters)
-  claim has_no_overlap(result.placed, rules.reading_gap)
-  claim overhangs_as_permitted(result.placed, clusters)
-  claim stays_inside(result.placed, clusters, line_width)
+  claim is_well_placed(result.placed, clusters, line_width, rules)
   claim every count in result.placed.size + 1..clusters.size + 1 {
     loose_width(clusters[..count], rules.reading_gap) > line_width
   }
@@ -72,11 +66,8 @@ fn fill(clusters: [Cluster], line_width: Length, rules: Rules) -> Draft {
   for at, cluster in clusters {
     invariant placed.size == at and widths.size == at
     invariant pen.base_end >= 0 and pen.next_reading >= pen.reading_end >= 0
-    invariant holds_whole_clusters(placed, clusters)
     invariant every i in 0..at { pen.is_past(placed[i], clusters[i], i == at - 1, rules) }
-    invariant has_no_overlap(placed, rules.reading_gap)
-    invariant overhangs_as_permitted(placed, clusters)
-    invariant stays_inside(placed, clusters, line_width)
+    invariant is_well_placed(placed, clusters, line_width, rules)
     invariant pen.width <= line_width
     invariant max(pen.base_end, pen.next_reading)
       <= loose_width(clusters[..at], rules.reading_gap) + rules.reading_gap

@@ -35,18 +35,18 @@ pub spec fn is_whole(placed: PlacedCluster, given: Cluster) -> Bool {
 
 // From here on, `placed` is a line's clusters, and `given` is the paragraph from that line's start.
 
-pub spec fn holds_whole_clusters(placed: [PlacedCluster], given: [Cluster]) -> Bool {
+spec fn holds_whole_clusters(placed: [PlacedCluster], given: [Cluster]) -> Bool {
   placed.size <= given.size
     and every i, cluster in placed { is_whole(cluster, given[i]) and is_centered(cluster) }
 }
 
-pub spec fn is_before(left: [PlacedGlyph], right: [PlacedGlyph], gap: Int) -> Bool {
+spec fn is_before(left: [PlacedGlyph], right: [PlacedGlyph], gap: Int) -> Bool {
   every a in left {
     every b in right { end_of(a) + gap <= b.x }
   }
 }
 
-pub spec fn has_no_overlap(placed: [PlacedCluster], reading_gap: Int) -> Bool {
+spec fn has_no_overlap(placed: [PlacedCluster], reading_gap: Int) -> Bool {
   every j in 0..placed.size {
     every i in 0..j {
       is_before(placed[i].base, placed[j].base, 0)
@@ -56,7 +56,7 @@ pub spec fn has_no_overlap(placed: [PlacedCluster], reading_gap: Int) -> Bool {
 }
 
 // A reading covers none of a later base, except the permitted part of the very next character.
-pub spec fn may_lean_forward(
+spec fn may_lean_forward(
   reading: [PlacedGlyph],
   base: [PlacedGlyph],
   given: [Glyph],
@@ -68,7 +68,7 @@ pub spec fn may_lean_forward(
   }
 }
 
-pub spec fn may_lean_back(
+spec fn may_lean_back(
   reading: [PlacedGlyph],
   base: [PlacedGlyph],
   given: [Glyph],
@@ -80,7 +80,7 @@ pub spec fn may_lean_back(
   }
 }
 
-pub spec fn overhangs_as_permitted(placed: [PlacedCluster], given: [Cluster]) -> Bool {
+spec fn overhangs_as_permitted(placed: [PlacedCluster], given: [Cluster]) -> Bool {
   placed.size <= given.size and every j in 0..placed.size {
     every i in 0..j {
       may_lean_forward(placed[i].reading, placed[j].base, given[j].base, j == i + 1)
@@ -90,7 +90,7 @@ pub spec fn overhangs_as_permitted(placed: [PlacedCluster], given: [Cluster]) ->
 }
 
 // Only a base character with no reading can pass the line's end, and only if its class says so.
-pub spec fn is_inside(placed: PlacedCluster, given: Cluster, width: Int) -> Bool {
+spec fn is_inside(placed: PlacedCluster, given: Cluster, width: Int) -> Bool {
   if placed.base.size != given.base.size { return false }
   is_reading_inside = every glyph in placed.reading { 0 <= glyph.x and end_of(glyph) <= width }
   is_reading_inside and every k, glyph in placed.base {
@@ -99,8 +99,20 @@ pub spec fn is_inside(placed: PlacedCluster, given: Cluster, width: Int) -> Bool
   }
 }
 
-pub spec fn stays_inside(placed: [PlacedCluster], given: [Cluster], width: Int) -> Bool {
+spec fn stays_inside(placed: [PlacedCluster], given: [Cluster], width: Int) -> Bool {
   placed.size <= given.size and every i, cluster in placed { is_inside(cluster, given[i], width) }
+}
+
+pub spec fn is_well_placed(
+  placed: [PlacedCluster],
+  given: [Cluster],
+  line_width: Int,
+  rules: Rules,
+) -> Bool {
+  holds_whole_clusters(placed, given)
+    and has_no_overlap(placed, rules.reading_gap)
+    and stays_inside(placed, given, line_width)
+    and overhangs_as_permitted(placed, given)
 }
 
 // Each of the paragraph's first `count` clusters belongs to exactly one line, and no line is empty.
@@ -115,7 +127,7 @@ spec fn next_start(lines: [Line]) -> Int {
 }
 
 // A line may end just before the cluster at this index.
-pub spec fn is_break(clusters: [Cluster], at: Int) -> Bool {
+spec fn is_break(clusters: [Cluster], at: Int) -> Bool {
   if at <= 0 or at >= clusters.size { return at == clusters.size }
   before = clusters[at - 1].base
   before[before.size - 1].class.may_end_line and clusters[at].base[0].class.may_begin_line
