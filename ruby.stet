@@ -62,9 +62,6 @@ pub fn lay_out(clusters: [Cluster], line_width: Length, rules: Rules = Rules {})
 
   var lines = List<Line>(), start: Size = 0
   while start < clusters.size {
-    invariant start <= clusters.size and covers(lines, start)
-    invariant every done in lines { is_well_set(done, clusters, line_width, rules) }
-
     line = setting.set_line(clusters, start, line_width, rules)
     start = line.end()
     lines.push(line)

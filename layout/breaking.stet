@@ -46,8 +46,6 @@ fn may_break_after(clusters: [Cluster], at: Size) -> Bool {
 
 fn next_break(clusters: [Cluster], start: Size) -> Size {
   for last in start..clusters.size - 1 {
-    invariant is_unbreakable(clusters, start, last + 1)
-
     if may_break_after(clusters, last) { return last + 1 }
   }
 

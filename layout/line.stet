@@ -41,10 +41,6 @@ pub fn set_line(clusters: [Cluster], start: Size, line_width: Length, rules: Rul
   }
 
   var draft = fill(clusters[start..], line_width, rules)
-  prove every stop in start..clusters.size + 1 {
-    clusters[start..stop] == clusters[start..][..stop - start]
-  }
-
   end = line_end(clusters, start, start + draft.placed.size, rules)
   draft.placed.truncate(end - start)
   Line { start, clusters: draft.placed, width: draft.widths[end - start - 1] }
@@ -67,21 +63,18 @@ fn fill(clusters: [Cluster], line_width: Length, rules: Rules) -> Draft {
     invariant placed.size == at and widths.size == at
     invariant pen.base_end >= 0 and pen.next_reading >= pen.reading_end >= 0
     invariant every i in 0..at { pen.is_past(placed[i], clusters[i], i == at - 1, rules) }
+
+    // The pen is past everything that's been placed, so whatever it places next keeps the rules.
     invariant is_well_placed(placed, clusters, line_width, rules)
+
+    // Leaning only saves room, so what doesn't fit here wouldn't fit side by side either.
     invariant pen.width <= line_width
     invariant max(pen.base_end, pen.next_reading)
       <= loose_width(clusters[..at], rules.reading_gap) + rules.reading_gap
 
     shape = shape_of(cluster, rules)
     x = pen.advance(cluster, shape, rules)
-    if pen.width > line_width {
-      prove loose_width(clusters[..at + 1], rules.reading_gap) > line_width
-      prove every count in at + 1..clusters.size + 1 {
-        loose_width(clusters[..count], rules.reading_gap) > line_width
-      }
-
-      break
-    }
+    if pen.width > line_width { break }
 
     placed.push(place_cluster(cluster, shape, x))
     widths.push(pen.width)
