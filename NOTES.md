@@ -11,5 +11,16 @@
 3. Readings never overlap each other.
 4. Readings never hang past the line's ends.
 5. A reading overhangs only permitted neighbors, and by no more than the stated amount.
-6. A line breaks only where the classes allow it.
+6. A line breaks only where the classes allow it, unless they leave no way and the user asks for forced breaks.
 7. Text that can be set isn't refused, and no space is added that these rules don't need.
+
+## Other rules that a user would notice
+- A reading stays centered even if only one neighbor is willing. It leans on that side, and space is added on the other.
+- At either end of a line, a long reading stays inside and its base is indented.
+- If two readings want the same room over one character, the earlier one gets it, and space is added before the later one's base.
+- An overhang that's larger than its character's width counts as that width.
+- `reading_gap` also applies between the per-character readings of one word, but not at a line's ends.
+- Spreading puts equal spaces between glyphs and half as much at each end. A single glyph is centered, rounding toward the line's start.
+- Lines are filled one at a time, and aren't justified.
+- A paragraph may begin or end with any character, whatever its class. An empty one has no lines.
+- Any number of characters may hang at a line's end. They're returned with positions, and never count toward its `width`, even if they'd fit.
