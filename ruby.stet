@@ -24,12 +24,27 @@ pub type TooWide = breaking.TooWide
 
 // Text with no readings, which may break between any two characters whose classes allow it.
 // Join what this and the next two functions return, with `+` or `+=`, to make a paragraph.
-pub fn plain(base: [Glyph]) -> List<Cluster> { base.map(glyph => Cluster { base: [glyph] }) }
+pub fn plain(base: [Glyph]) -> List<Cluster> {
+  claim result.size == base.size
+  claim every at, cluster in result {
+    cluster.base == [base[at]] and cluster.reading.is_empty() and cluster.alignment is none
+  }
+
+  claim never panics
+
+  base.map(glyph => Cluster { base: [glyph] })
+}
 
 // A word with one reading for each character, which may be empty. A line may break inside the word,
 // and each reading then follows its own character.
 pub fn per_character(base: [Glyph], readings: [List<Glyph>]) -> List<Cluster> {
   require readings.size == base.size
+  claim result.size == base.size
+  claim every at, cluster in result {
+    cluster.base == [base[at]] and cluster.reading == readings[at] and cluster.alignment is none
+  }
+
+  claim never panics
 
   List.filled_by(base.size, at => Cluster { base: [base[at]], reading: readings[at] })
 }
@@ -41,6 +56,9 @@ pub fn whole_word(
   alignment: Alignment? = none,
 ) -> List<Cluster> {
   require base.size > 0
+  claim result.size == 1
+  claim result[0].base == base and result[0].reading == reading and result[0].alignment == alignment
+  claim never panics
 
   [Cluster { base, reading, alignment }]
 }

@@ -45,6 +45,11 @@ test "a word that's read by character splits, and each reading follows its chara
   expect wrap(plain("さて") + tokyo + plain("へ"), 60) == ["さて東/とう", "京へ/きょう"]
 }
 
+test "each character of a longer word gets its own reading, or none" {
+  gate = ruby.per_character(base("羅生門の下"), ["ら", "しょう", "もん", "", "した"].map(small))
+  expect wrap(gate, 30) == ["羅/ら", "生/しょう", "門/もん", "の/", "下/した"]
+}
+
 test "a gloss can stay solid among spread readings" {
   clusters = word("紫陽花", "あじさい") + ruby.whole_word(base("太陽"), small("sun"), :center)
   lines = ruby.lay_out(clusters, 100, Rules { alignment: :spread })
