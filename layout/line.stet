@@ -3,7 +3,9 @@
 import ./breaking { TooWide, line_end }
 import ./pen { Pen }
 import ./placed { PlacedCluster, PlacedGlyph, place_cluster }
-import ./promises { is_rightly_refused, is_well_placed, loose_width, may_be_line }
+import ./promises {
+  bases_of, is_rightly_refused, is_well_placed, loose_width, may_be_line, readings_of,
+}
 import ./shape { shape_of }
 import ./text { Cluster, Length, Rules }
 
@@ -17,10 +19,16 @@ pub data Line {
 pub fn Line.end(self) -> Int { @start + @clusters.size }
 
 // Every base character on the line, in order.
-pub fn Line.base_tier(self) -> List<PlacedGlyph> { @clusters.flat_map(cluster => cluster.base) }
+pub fn Line.base_tier(self) -> List<PlacedGlyph> {
+  claim result == bases_of(@clusters)
+
+  @clusters.flat_map(cluster => cluster.base)
+}
 
 // Every glyph of every reading on the line, in order.
 pub fn Line.reading_tier(self) -> List<PlacedGlyph> {
+  claim result == readings_of(@clusters)
+
   @clusters.flat_map(cluster => cluster.reading)
 }
 

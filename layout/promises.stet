@@ -35,12 +35,20 @@ pub spec fn is_whole(placed: PlacedCluster, given: Cluster) -> Bool {
 
 // From here on, `placed` is a line's clusters, and `given` is the paragraph from that line's start.
 
+pub spec fn bases_of(placed: [PlacedCluster]) -> [PlacedGlyph] {
+  placed.flat_map(cluster => cluster.base)
+}
+
+pub spec fn readings_of(placed: [PlacedCluster]) -> [PlacedGlyph] {
+  placed.flat_map(cluster => cluster.reading)
+}
+
 spec fn holds_whole_clusters(placed: [PlacedCluster], given: [Cluster]) -> Bool {
   placed.size <= given.size
     and every i, cluster in placed { is_whole(cluster, given[i]) and is_centered(cluster) }
 }
 
-spec fn is_before(left: [PlacedGlyph], right: [PlacedGlyph], gap: Int) -> Bool {
+pub spec fn is_before(left: [PlacedGlyph], right: [PlacedGlyph], gap: Int) -> Bool {
   every a in left {
     every b in right { end_of(a) + gap <= b.x }
   }

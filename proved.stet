@@ -1,0 +1,84 @@
+// What follows from the claims on `lay_out`, in terms of what would harm a reader.
+
+import ./layout/line { Line }
+import ./layout/placed { PlacedCluster, PlacedGlyph }
+import ./layout/promises { bases_of, end_of, is_before, is_row_of, is_well_placed, readings_of }
+import ./layout/text { Cluster, Glyph, Rules }
+
+// Whoever draws a line's two tiers draws all of its text, in order, with no glyph on top of
+// another and no reading outside the line.
+pub proof fn tiers_are_legible(line: Line, given: [Cluster], line_width: Int, rules: Rules) {
+  require is_well_placed(line.clusters, given, line_width, rules)
+
+  spec text = given[..line.clusters.size]
+
+  claim is_row_of(line.base_tier(), text.flat_map(cluster => cluster.base))
+  claim is_row_of(line.reading_tier(), text.flat_map(cluster => cluster.reading))
+  claim every glyph in line.reading_tier() { 0 <= glyph.x and end_of(glyph) <= line_width }
+
+  bases_form_a_row(line.clusters, given, line.clusters.size, line_width, rules)
+  readings_form_a_row(line.clusters, given, line.clusters.size, line_width, rules)
+}
+
+proof fn bases_form_a_row(
+  placed: [PlacedCluster],
+  given: [Cluster],
+  count: Int,
+  line_width: Int,
+  rules: Rules,
+) {
+  require is_well_placed(placed, given, line_width, rules), 0 <= count <= placed.size
+
+  spec row = bases_of(placed[..count])
+
+  claim is_row_of(row, given[..count].flat_map(cluster => cluster.base))
+  claim every later in count..placed.size { is_before(row, placed[later].base, 0) }
+
+  if count > 0 {
+    last = count - 1
+    bases_form_a_row(placed, given, last, line_width, rules)
+    rows_join(
+      bases_of(placed[..last]),
+      given[..last].flat_map(cluster => cluster.base),
+      placed[last].base,
+      given[last].base,
+    )
+  }
+}
+
+proof fn readings_form_a_row(
+  placed: [PlacedCluster],
+  given: [Cluster],
+  count: Int,
+  line_width: Int,
+  rules: Rules,
+) {
+  require is_well_placed(placed, given, line_width, rules), 0 <= count <= placed.size
+
+  spec row = readings_of(placed[..count])
+
+  claim is_row_of(row, given[..count].flat_map(cluster => cluster.reading))
+  claim every later in count..placed.size { is_before(row, placed[later].reading, 0) }
+  claim every glyph in row { 0 <= glyph.x and end_of(glyph) <= line_width }
+
+  if count > 0 {
+    last = count - 1
+    readings_form_a_row(placed, given, last, line_width, rules)
+    rows_join(
+      readings_of(placed[..last]),
+      given[..last].flat_map(cluster => cluster.reading),
+      placed[last].reading,
+      given[last].reading,
+    )
+  }
+}
+
+proof fn rows_join(
+  left: [PlacedGlyph],
+  left_text: [Glyph],
+  right: [PlacedGlyph],
+  right_text: [Glyph],
+) {
+  require is_row_of(left, left_text), is_row_of(right, right_text), is_before(left, right, 0)
+  claim is_row_of(left + right, left_text + right_text)
+}
