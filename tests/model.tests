@@ -14,7 +14,7 @@ type Kind = letter | ideograph | digit | opening | closing | space
 type Character { width: Small, overhang_start: Small, overhang_end: Small, kind: Kind }
 
 type Sample { base: List<Character>, reading: List<Small>, alignment: Alignment? }
-  where 1 <= base.size <= 3 and reading.size <= 5
+  where base.size > 0
 
 fn Character.glyph(self, text: Str) -> Glyph {
   class = Class {
@@ -76,7 +76,7 @@ fn is_allowed(clusters: [Cluster], placed: [PlacedCluster], rules: Rules) -> Boo
   right = placed[last]
   if (right.base + right.reading).any(glyph => glyph.x < 0) { return false }
 
-  for at, left in placed[..last] {
+  for at, left in reverse placed[..last] {
     for i, a in left.base {
       is_neighbor = at == last - 1 and i == left.base.size - 1
       allowed = if is_neighbor { min(clusters[at].base[i].class.overhang_end, a.width) } else { 0 }
@@ -105,22 +105,30 @@ fn is_allowed(clusters: [Cluster], placed: [PlacedCluster], rules: Rules) -> Boo
 
 fn overlap(left: PlacedGlyph, right: PlacedGlyph) -> Int { left.x + left.width - right.x }
 
-fn model_line(clusters: [Cluster], start: Size, end: Size, rules: Rules) -> Line {
-  var placed = List<PlacedCluster>(), width = 0
-  for cluster in clusters[start..end] {
-    var x = 0
+// Places clusters on a line that has no end.
+fn model_row(clusters: [Cluster], rules: Rules) -> List<PlacedCluster> {
+  var placed = List<PlacedCluster>(), x = 0
+  for cluster in clusters {
     placed.push(model_cluster(cluster, x, rules))
-    while not is_allowed(clusters[start..end], placed, rules) {
+    while not is_allowed(clusters, placed, rules) {
       x += 1
       placed[placed.size - 1] = model_cluster(cluster, x, rules)
     }
-
-    if cluster.reading.is_empty() and cluster.base.all(glyph => glyph.class.may_hang) { continue }
-    latest = placed[placed.size - 1]
-    for glyph in latest.base + latest.reading { width = max(width, glyph.x + glyph.width) }
   }
 
-  Line { start, clusters: placed, width }
+  placed
+}
+
+fn model_width(clusters: [Cluster], placed: [PlacedCluster]) -> Int {
+  var width = 0
+  for at, latest in placed {
+    cluster = clusters[at]
+    if cluster.reading.is_empty() and cluster.base.all(glyph => glyph.class.may_hang) { continue }
+    for glyph in latest.base { width = max(width, glyph.x + glyph.width) }
+    for glyph in latest.reading { width = max(width, glyph.x + glyph.width) }
+  }
+
+  width
 }
 
 fn model_layout(clusters: [Cluster], line_width: Int, rules: Rules) -> List<Line> {
@@ -133,25 +141,22 @@ fn model_layout(clusters: [Cluster], line_width: Int, rules: Rules) -> List<Line
       before[before.size - 1].class.may_end_line and clusters[end].base[0].class.may_begin_line
     })
 
-    var candidates = breaks.map(end => model_line(clusters, start, end, rules))
-    if rules.may_force_breaks and candidates.all(line => line.width > line_width) {
-      candidates = ends.map(end => model_line(clusters, start, end, rules))
-    }
+    row = model_row(clusters[start..], rules)
+    widths = List.filled_by(row.size + 1, count => model_width(clusters[start..], row[..count]))
+    is_forced = rules.may_force_breaks and breaks.all(end => widths[end - start] > line_width)
+    candidates = if is_forced { ends } else { breaks }
+    best = candidates.last_where(end => widths[end - start] <= line_width)
+      else fail TooWide { start, end: candidates[0], width: widths[candidates[0] - start] }
 
-    best = candidates.last_where(line => line.width <= line_width) else {
-      shortest = candidates[0]
-      fail TooWide { start, end: start + shortest.clusters.size, width: shortest.width }
-    }
-
-    lines.push(best)
-    start += best.clusters.size
+    lines.push(Line { start, clusters: row[..best - start], width: widths[best - start] })
+    start = best
   }
 
   lines
 }
 
-// Returns the number of lines, or none if the paragraph was rightly refused.
-fn compare(samples: [Sample], line_width: LineWidth, rules: Rules) -> Size? {
+// Returns the lines, or none if the paragraph was rightly refused.
+fn compare(samples: [Sample], line_width: ruby.Length, rules: Rules) -> List<Line>? {
   clusters = List.filled_by(samples.size, at => samples[at].cluster(at))
   expected = model_layout(clusters, line_width, rules) catch problem {
     expect ruby.lay_out(clusters, line_width, rules) fails problem
@@ -159,10 +164,11 @@ fn compare(samples: [Sample], line_width: LineWidth, rules: Rules) -> Size? {
   }
 
   expect ruby.lay_out(clusters, line_width, rules) == expected
-  expected.size
+  expected
 }
 
-type Samples = List<Sample> where it.size <= 8
+type ShortSample = Sample where it.base.size <= 3 and it.reading.size <= 5
+type Samples = List<ShortSample> where it.size <= 8
 
 test "a layout agrees with the model" (
   samples: Samples,
@@ -173,35 +179,79 @@ test "a layout agrees with the model" (
   _ = compare(samples, line_width, Rules { ..rules, reading_gap })
 }
 
-fn random_sample(edit rng: random.Rng) -> Sample {
-  base = List.filled_by(1 + rng.below(3), _ => Character {
+fn random_sample(edit rng: random.Rng, max_base: Size = 3, max_reading: Size = 5) -> Sample {
+  base = List.filled_by(1 + rng.below(max_base), _ => Character {
     width: rng.below(7),
     overhang_start: rng.below(8),
     overhang_end: rng.below(8),
     kind: Kind.all[rng.below(Kind.all.size)],
   })
 
-  reading_size = if rng.below(3) == 0 { 0 } else { 1 + rng.below(5) }
+  reading_size = if rng.below(3) == 0 { 0 } else { 1 + rng.below(max_reading) }
   reading: List<Small> = List.filled_by(reading_size, _ => rng.below(10))
   Sample { base, reading, alignment: Alignment.all.get(rng.below(9)) }
+}
+
+fn random_rules(edit rng: random.Rng) -> Rules {
+  Rules {
+    alignment: Alignment.all[rng.below(3)],
+    reading_gap: rng.below(3),
+    may_force_breaks: rng.below(2) == 0,
+  }
 }
 
 test "crowded paragraphs agree with the model" {
   var rng = random.new(4051), wrapped = 0, refused = 0
   for _ in 0..1000 {
     samples = List.filled_by(8, _ => random_sample(edit rng))
-    rules = Rules {
-      alignment: Alignment.all[rng.below(3)],
-      reading_gap: rng.below(3),
-      may_force_breaks: rng.below(2) == 0,
-    }
-
+    rules = random_rules(edit rng)
     match compare(samples, rng.below(121), rules) {
-      some(line_count) => if line_count > 1 { wrapped += 1 }
+      some(lines) => if lines.size > 1 { wrapped += 1 }
       none => refused += 1
     }
   }
 
   // Both outcomes have to be common, or this test shows little.
   expect wrapped > 400 and refused > 100
+}
+
+// Now and then a cluster is as long as a German word under its gloss.
+fn long_paragraph(edit rng: random.Rng) -> List<Sample> {
+  List.filled_by(120, _ => if rng.below(20) == 0 {
+    random_sample(edit rng, 24, 32)
+  } else {
+    random_sample(edit rng)
+  })
+}
+
+test "lines of a real length agree with the model" {
+  var rng = random.new(1915), sizes = List<Int>()
+  for _ in 0..60 {
+    samples = long_paragraph(edit rng)
+    rules = random_rules(edit rng)
+    lines = compare(samples, 250 + rng.below(1000), rules) else continue
+    sizes += lines.map(line => line.clusters.size)
+  }
+
+  expect sizes.count(size => 15 <= size <= 50) > 100 and sizes.count(size => size > 50) > 10
+}
+
+test "long runs with no break, as in a URL, agree with the model" {
+  var rng = random.new(3986), forced = 0, refused = 0
+  for _ in 0..60 {
+    var samples = long_paragraph(edit rng)
+    run_start = rng.below(40)
+    run_end = run_start + 20 + rng.below(60)
+    for at in run_start..run_end { samples[at].base[0].kind = :closing }
+
+    rules = random_rules(edit rng)
+    match compare(samples, 250 + rng.below(750), rules) {
+      some(lines) => forced += lines.count(
+        line => line.clusters.size >= 15 and run_start <= line.end() < run_end
+      )
+      none => refused += 1
+    }
+  }
+
+  expect forced > 15 and refused > 15
 }
