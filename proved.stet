@@ -2,7 +2,10 @@
 
 import ./layout/line { Line }
 import ./layout/placed { PlacedCluster, PlacedGlyph }
-import ./layout/promises { bases_of, end_of, is_before, is_row_of, is_well_placed, readings_of }
+import ./layout/promises {
+  bases_of, end_of, is_before, is_row_of, is_tier_at, is_well_placed, readings_of, room_before,
+  solid_width,
+}
 import ./layout/text { Cluster, Glyph, Rules }
 
 // Whoever draws a line's two tiers draws all of its text, in order, with no glyph on top of
@@ -18,6 +21,44 @@ pub proof fn tiers_are_legible(line: Line, given: [Cluster], line_width: Int, ru
 
   bases_form_a_row(line.clusters, given, line.clusters.size, line_width, rules)
   readings_form_a_row(line.clusters, given, line.clusters.size, line_width, rules)
+}
+
+// A tier that isn't spread has no holes. One that's spread has no space that stands out, and its
+// margin is half a space, apart from rounding.
+pub proof fn spacing_is_even(
+  placed: [PlacedGlyph],
+  given: [Glyph],
+  x: Int,
+  box_width: Int,
+  is_spread: Bool,
+  i: Int,
+  j: Int,
+) {
+  require is_tier_at(placed, given, x, box_width, is_spread), box_width >= solid_width(given)
+  require is_row_of(placed, given), 0 < i < placed.size, 0 < j < placed.size
+
+  spec space = placed[i].x - end_of(placed[i - 1])
+  spec other_space = placed[j].x - end_of(placed[j - 1])
+
+  claim space - other_space <= 1
+  claim if is_spread { 0 <= space - 2 * (placed[0].x - x) <= 3 } else { space == 0 }
+
+  room_grows_evenly(i, j, given.size, box_width - solid_width(given), is_spread)
+}
+
+proof fn room_grows_evenly(i: Int, j: Int, count: Int, spare: Int, is_spread: Bool) {
+  require 0 < i < count, 0 < j < count, spare >= 0
+
+  spec step = room_before(i, count, spare, is_spread) - room_before(i - 1, count, spare, is_spread)
+  spec other_step =
+    room_before(j, count, spare, is_spread) - room_before(j - 1, count, spare, is_spread)
+
+  claim step - other_step <= 1
+  claim if is_spread {
+    0 <= step - 2 * room_before(0, count, spare, is_spread) <= 3
+  } else {
+    step == 0
+  }
 }
 
 proof fn bases_form_a_row(

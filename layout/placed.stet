@@ -1,8 +1,11 @@
 // What the user gets back: glyphs with positions.
 
-import ./promises { end_of, is_centered, is_row_of, is_whole, solid_width }
+import ./promises {
+  box_width_of, end_of, is_aligned, is_centered, is_row_of, is_tier_at, is_whole, room_before,
+  solid_width, spreads_base, spreads_reading, start_of,
+}
 import ./shape { Shape, Span }
-import ./text { Cluster, Glyph, Length, total_width }
+import ./text { Cluster, Glyph, Length, Rules, total_width }
 
 // x is the distance from the start of the line to the start of the glyph.
 pub data PlacedGlyph { text: Text, x: Int, width: Length }
@@ -17,11 +20,34 @@ pub spec fn fills(placed: [PlacedGlyph], span: Span, x: Int) -> Bool {
     and every glyph in placed { x + span.start <= glyph.x and end_of(glyph) <= x + span.end }
 }
 
+// The span's spare room is shared out between the glyphs.
+spec fn shares_room(placed: [PlacedGlyph], glyphs: [Glyph], span: Span, x: Int) -> Bool {
+  spare = span.end - span.start - solid_width(glyphs)
+  placed.size <= glyphs.size and every k, glyph in placed {
+    glyph.x == x + span.start + solid_width(glyphs[..k]) + share(k, glyphs.size, spare)
+  }
+}
+
 // Places both tiers of a cluster whose box starts at x.
 pub fn place_cluster(cluster: Cluster, shape: Shape, x: Int) -> PlacedCluster {
   proved require shape.suits(cluster)
   claim is_whole(result, cluster) and is_centered(result)
   claim fills(result.base, shape.base, x) and fills(result.reading, shape.reading, x)
+  claim start_of(result) == x
+  claim every rules: Rules {
+    if shape.is_aligned(cluster, rules) { is_aligned(result, cluster, rules) }
+  } by {
+    box_width = box_width_of(cluster)
+    shares_align(result.base, cluster.base, shape.base, x, box_width, spreads_base(cluster, rules))
+    shares_align(
+      result.reading,
+      cluster.reading,
+      shape.reading,
+      x,
+      box_width,
+      spreads_reading(cluster, rules),
+    )
+  }
 
   PlacedCluster {
     base: place_glyphs(cluster.base, shape.base, x),
@@ -33,6 +59,7 @@ pub fn place_cluster(cluster: Cluster, shape: Shape, x: Int) -> PlacedCluster {
 fn place_glyphs(glyphs: [Glyph], span: Span, box_x: Int) -> List<PlacedGlyph> {
   proved require span.suits(glyphs)
   claim is_row_of(result, glyphs) and fills(result, span, box_x)
+  claim shares_room(result, glyphs, span, box_x)
 
   start = box_x + span.start
   spare = span.end - span.start - total_width(glyphs)
@@ -41,6 +68,7 @@ fn place_glyphs(glyphs: [Glyph], span: Span, box_x: Int) -> List<PlacedGlyph> {
   for at, glyph in glyphs {
     invariant solid_x == start + solid_width(glyphs[..at])
     invariant is_row_of(placed, glyphs[..at])
+    invariant shares_room(placed, glyphs, span, box_x)
     invariant if at > 0 {
       placed[0].x == start
         and end_of(placed[at - 1]) == solid_x + share(at - 1, glyphs.size, spare)
@@ -75,4 +103,17 @@ proof fn shares_grow(index: Int, count: Int, spare: Int) {
   require 0 <= index < count, spare >= 0
   claim share(index, count, spare) >= 0
   claim if index > 0 { share(index - 1, count, spare) <= share(index, count, spare) }
+}
+
+proof fn shares_align(
+  placed: [PlacedGlyph],
+  glyphs: [Glyph],
+  span: Span,
+  x: Int,
+  box_width: Int,
+  is_spread: Bool,
+) {
+  require placed.size == glyphs.size, shares_room(placed, glyphs, span, x)
+  require span.is_aligned(glyphs, box_width, is_spread)
+  claim is_tier_at(placed, glyphs, x, box_width, is_spread)
 }

@@ -33,6 +33,61 @@ pub spec fn is_whole(placed: PlacedCluster, given: Cluster) -> Bool {
   is_row_of(placed.base, given.base) and is_row_of(placed.reading, given.reading)
 }
 
+// How much of a tier's spare room comes before its glyph at this index.
+pub spec fn room_before(index: Int, count: Int, spare: Int, is_spread: Bool) -> Int {
+  opaque
+
+  claim if spare == 0 { result == 0 }
+
+  if not is_spread or count <= 1 { return spare / 2 }
+  margin = spare / (2 * count)
+  margin + (spare - 2 * margin) * index / (count - 1)
+}
+
+pub spec fn is_tier_at(
+  placed: [PlacedGlyph],
+  given: [Glyph],
+  x: Int,
+  box_width: Int,
+  is_spread: Bool,
+) -> Bool {
+  spare = box_width - solid_width(given)
+  placed.size == given.size and every k, glyph in placed {
+    glyph.x == x + solid_width(given[..k]) + room_before(k, given.size, spare, is_spread)
+  }
+}
+
+pub spec fn box_width_of(cluster: Cluster) -> Int {
+  max(solid_width(cluster.base), solid_width(cluster.reading))
+}
+
+pub spec fn spreads_base(cluster: Cluster, rules: Rules) -> Bool {
+  (cluster.alignment else rules.alignment) is :spread_both
+}
+
+pub spec fn spreads_reading(cluster: Cluster, rules: Rules) -> Bool {
+  (cluster.alignment else rules.alignment) is :spread | :spread_both
+}
+
+// Where a cluster's wider tier starts.
+pub spec fn start_of(cluster: PlacedCluster) -> Int {
+  if cluster.base.is_empty() { return 0 }
+  if cluster.reading.is_empty() {
+    cluster.base[0].x
+  } else {
+    min(cluster.base[0].x, cluster.reading[0].x)
+  }
+}
+
+// Within its cluster, each glyph is exactly where the alignment puts it.
+pub spec fn is_aligned(placed: PlacedCluster, given: Cluster, rules: Rules) -> Bool {
+  opaque
+  x = start_of(placed)
+  box_width = box_width_of(given)
+  is_tier_at(placed.base, given.base, x, box_width, spreads_base(given, rules))
+    and is_tier_at(placed.reading, given.reading, x, box_width, spreads_reading(given, rules))
+}
+
 // From here on, `placed` is a line's clusters, and `given` is the paragraph from that line's start.
 
 pub spec fn bases_of(placed: [PlacedCluster]) -> [PlacedGlyph] {
@@ -43,9 +98,10 @@ pub spec fn readings_of(placed: [PlacedCluster]) -> [PlacedGlyph] {
   placed.flat_map(cluster => cluster.reading)
 }
 
-spec fn holds_whole_clusters(placed: [PlacedCluster], given: [Cluster]) -> Bool {
-  placed.size <= given.size
-    and every i, cluster in placed { is_whole(cluster, given[i]) and is_centered(cluster) }
+spec fn holds_whole_clusters(placed: [PlacedCluster], given: [Cluster], rules: Rules) -> Bool {
+  placed.size <= given.size and every i, cluster in placed {
+    is_whole(cluster, given[i]) and is_centered(cluster) and is_aligned(cluster, given[i], rules)
+  }
 }
 
 pub spec fn is_before(left: [PlacedGlyph], right: [PlacedGlyph], gap: Int) -> Bool {
@@ -117,7 +173,7 @@ pub spec fn is_well_placed(
   line_width: Int,
   rules: Rules,
 ) -> Bool {
-  holds_whole_clusters(placed, given)
+  holds_whole_clusters(placed, given, rules)
     and has_no_overlap(placed, rules.reading_gap)
     and stays_inside(placed, given, line_width)
     and overhangs_as_permitted(placed, given)

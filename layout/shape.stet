@@ -1,6 +1,6 @@
 // Aligns one cluster's reading with its base, without regard to its neighbors.
 
-import ./promises { solid_width }
+import ./promises { box_width_of, room_before, solid_width, spreads_base, spreads_reading }
 import ./text { Cluster, Glyph, Rules, total_width }
 
 // From the start of a tier's first glyph to the end of its last.
@@ -20,15 +20,26 @@ pub spec fn Span.is_centered_in(self, box_width: Int) -> Bool {
 }
 
 pub spec fn Shape.suits(self, cluster: Cluster) -> Bool {
-  box_width = max(solid_width(cluster.base), solid_width(cluster.reading))
+  box_width = box_width_of(cluster)
   @base.suits(cluster.base)
     and @base.is_centered_in(box_width)
     and @reading.suits(cluster.reading)
     and @reading.is_centered_in(box_width)
 }
 
+pub spec fn Span.is_aligned(self, glyphs: [Glyph], box_width: Int, is_spread: Bool) -> Bool {
+  width = solid_width(glyphs)
+  @start == room_before(0, glyphs.size, box_width - width, is_spread)
+    and @end == width + room_before(glyphs.size - 1, glyphs.size, box_width - width, is_spread)
+}
+
+pub spec fn Shape.is_aligned(self, cluster: Cluster, rules: Rules) -> Bool {
+  @base.is_aligned(cluster.base, box_width_of(cluster), spreads_base(cluster, rules))
+    and @reading.is_aligned(cluster.reading, box_width_of(cluster), spreads_reading(cluster, rules))
+}
+
 pub fn shape_of(cluster: Cluster, rules: Rules) -> Shape {
-  claim result.suits(cluster)
+  claim result.suits(cluster) and result.is_aligned(cluster, rules)
 
   alignment = cluster.alignment else rules.alignment
   width = max(total_width(cluster.base), total_width(cluster.reading))
@@ -41,6 +52,7 @@ pub fn shape_of(cluster: Cluster, rules: Rules) -> Shape {
 fn centered_span(glyphs: [Glyph], box_width: Int, is_spread: Bool) -> Span {
   proved require box_width >= solid_width(glyphs)
   claim result.suits(glyphs) and result.is_centered_in(box_width)
+  claim result.is_aligned(glyphs, box_width, is_spread)
 
   width = total_width(glyphs)
   spare = box_width - width
