@@ -23,4 +23,4 @@
 - Spreading puts equal spaces between glyphs and half as much at each end. A single glyph is centered, rounding toward the line's start.
 - Lines are filled one at a time, and aren't justified.
 - A paragraph may begin or end with any character, whatever its class. An empty one has no lines.
-- Any number of characters may hang at a line's end. They're returned with positions, and never count toward its `width`, even if they'd fit.
+- Any number of characters may hang at a line's end, including the last ones of a word that's kept together with no reading. They're returned with positions, and never count toward its `width`, even if they'd fit.

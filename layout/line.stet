@@ -1,7 +1,7 @@
 // Sets clusters on one line.
 
 import ./breaking { TooWide, line_end }
-import ./pen { Pen }
+import ./pen { Pen, bare_base_is_solid }
 import ./placed { PlacedCluster, PlacedGlyph, place_cluster }
 import ./promises {
   bases_of, is_rightly_refused, is_well_placed, loose_width, may_be_line, readings_of,
@@ -85,6 +85,7 @@ fn fill(clusters: [Cluster], line_width: Length, rules: Rules) -> Draft {
     if pen.width > line_width { break }
 
     placed.push(place_cluster(cluster, shape, x))
+    proof bare_base_is_solid(placed[at], cluster, line_width, rules)
     widths.push(pen.width)
   }
 

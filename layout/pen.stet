@@ -4,9 +4,9 @@
 // let it, and whatever it still needs shows up as space beside its base.
 
 import ./placed { PlacedCluster }
-import ./promises { end_of }
+import ./promises { end_of, is_aligned, is_inside, is_whole, solid_width, start_of }
 import ./shape { Shape }
-import ./text { Cluster, Rules }
+import ./text { Cluster, Glyph, Rules, total_width }
 
 // All that the rest of a line needs to know about the clusters that are on it so far.
 pub data Pen {
@@ -25,9 +25,11 @@ pub fn Pen.advance(edit self, cluster: Cluster, shape: Shape, rules: Rules) -> I
   if cluster.has_reading() {
     @reading_end = x + shape.reading.end
     @next_reading = max(@next_reading, @reading_end + rules.reading_gap)
+    @width = max(@base_end, @reading_end)
+  } else if width_without_hanging(cluster.base) is some(width) {
+    @width = max(@width, x + width)
   }
 
-  if not cluster.may_hang() { @width = max(@base_end, @reading_end) }
   x
 }
 
@@ -36,6 +38,13 @@ fn Pen.earliest_start(self, cluster: Cluster, shape: Shape) -> Int {
   next_base = max(@base_end, @reading_end - min(first.class.overhang_start, first.width))
   x = next_base - shape.base.start
   if cluster.has_reading() { max(x, @next_reading - shape.reading.start) } else { x }
+}
+
+// How far a solid base reaches without the characters at its end that may hang. This is none if
+// they all may.
+fn width_without_hanging(base: [Glyph]) -> Int? {
+  last = try base.find_last_where(glyph => not glyph.class.may_hang)
+  total_width(base[..last + 1])
 }
 
 // The pen keeps whatever comes next clear of a cluster that's been placed.
@@ -57,5 +66,22 @@ pub spec fn Pen.is_past(
     is_open = is_latest and k == placed.base.size - 1
     permitted = if is_open { given.base[k].class.overhang_end } else { 0 }
     end_of(glyph) <= @base_end and end_of(glyph) - permitted <= @next_reading
+  }
+}
+
+// Each character of a solid base ends within this room, unless it may hang.
+pub spec fn has_room(base: [Glyph], room: Int) -> Bool {
+  every k, glyph in base { glyph.class.may_hang or solid_width(base[..k + 1]) <= room }
+}
+
+pub proof fn bare_base_is_solid(
+  placed: PlacedCluster,
+  given: Cluster,
+  line_width: Int,
+  rules: Rules,
+) {
+  require is_whole(placed, given), is_aligned(placed, given, rules), start_of(placed) >= 0
+  claim if given.reading.is_empty() {
+    is_inside(placed, given, line_width) == has_room(given.base, line_width - start_of(placed))
   }
 }

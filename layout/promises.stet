@@ -154,7 +154,7 @@ spec fn overhangs_as_permitted(placed: [PlacedCluster], given: [Cluster]) -> Boo
 }
 
 // Only a base character with no reading can pass the line's end, and only if its class says so.
-spec fn is_inside(placed: PlacedCluster, given: Cluster, width: Int) -> Bool {
+pub spec fn is_inside(placed: PlacedCluster, given: Cluster, width: Int) -> Bool {
   if placed.base.size != given.base.size { return false }
   is_reading_inside = every glyph in placed.reading { 0 <= glyph.x and end_of(glyph) <= width }
   is_reading_inside and every k, glyph in placed.base {

@@ -40,10 +40,6 @@ pub data Cluster {
 
 pub fn Cluster.has_reading(self) -> Bool { @reading.size > 0 }
 
-pub fn Cluster.may_hang(self) -> Bool {
-  not @has_reading() and @base.all(glyph => glyph.class.may_hang)
-}
-
 // The base characters that a cluster's neighbors meet.
 pub fn Cluster.first(self) -> read Glyph { @base[0] }
 pub fn Cluster.last(self) -> read Glyph { @base[@base.size - 1] }

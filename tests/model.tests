@@ -123,9 +123,11 @@ fn model_width(clusters: [Cluster], placed: [PlacedCluster]) -> Int {
   var width = 0
   for at, latest in placed {
     cluster = clusters[at]
-    if cluster.reading.is_empty() and cluster.base.all(glyph => glyph.class.may_hang) { continue }
-    for glyph in latest.base { width = max(width, glyph.x + glyph.width) }
     for glyph in latest.reading { width = max(width, glyph.x + glyph.width) }
+    for i, glyph in latest.base {
+      if cluster.reading.is_empty() and cluster.base[i].class.may_hang { continue }
+      width = max(width, glyph.x + glyph.width)
+    }
   }
 
   width

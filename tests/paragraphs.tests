@@ -76,6 +76,15 @@ test "a comma hangs past the line's end, and isn't counted in its width" {
   expect lines[0].base_tier().map(glyph => glyph.x) == [0, 20, 40]
 }
 
+test "a comma or a space hangs even at the end of a word that's kept together" {
+  lines = ruby.lay_out(word("sol、 ", "") + word("a b", ""), 60)
+  expect lines.map(line => (line.start, line.end(), line.width)) == [(0, 1, 60), (1, 2, 60)]
+  expect lines[0].base_tier().map(glyph => glyph.x) == [0, 20, 40, 60, 80]
+
+  expect wrap(word("a b ", ""), 59) fails TooWide { start: 0, end: 1, width: 60 }
+  expect wrap(word("sol、", "sun"), 60) fails TooWide { start: 0, end: 1, width: 80 }
+}
+
 test "spaces take room between words, but not at a break" {
   clusters = word("el", "the") + plain("  ") + word("sol", "sun")
   expect wrap(clusters, 140) == ["el  sol/thesun"]
