@@ -4,7 +4,7 @@
 // let it, and whatever it still needs shows up as space beside its base.
 
 import ./placed { PlacedCluster }
-import ./promises { end_of, is_aligned, is_inside, is_whole, solid_width, start_of }
+import ./promises { end_allowance, end_of, is_aligned, is_inside, is_whole, solid_width, start_of }
 import ./shape { Shape }
 import ./text { Cluster, Glyph, Rules, total_width }
 
@@ -64,7 +64,7 @@ pub spec fn Pen.is_past(
 
   is_past_reading and every k, glyph in placed.base {
     is_open = is_latest and k == placed.base.size - 1
-    permitted = if is_open { given.base[k].class.overhang_end } else { 0 }
+    permitted = if is_open { end_allowance(given.base[k]) } else { 0 }
     end_of(glyph) <= @base_end and end_of(glyph) - permitted <= @next_reading
   }
 }

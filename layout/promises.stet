@@ -119,6 +119,10 @@ spec fn has_no_overlap(placed: [PlacedCluster], reading_gap: Int) -> Bool {
   }
 }
 
+// How far a reading may lean over each side of a character, which is never past its other side.
+pub spec fn start_allowance(glyph: Glyph) -> Int { min(glyph.class.overhang_start, glyph.width) }
+pub spec fn end_allowance(glyph: Glyph) -> Int { min(glyph.class.overhang_end, glyph.width) }
+
 // A reading covers none of a later base, except the permitted part of the very next character.
 spec fn may_lean_forward(
   reading: [PlacedGlyph],
@@ -127,7 +131,7 @@ spec fn may_lean_forward(
   is_neighbor: Bool,
 ) -> Bool {
   base.size == given.size and every k, under in base {
-    permitted = if is_neighbor and k == 0 { given[k].class.overhang_start } else { 0 }
+    permitted = if is_neighbor and k == 0 { start_allowance(given[k]) } else { 0 }
     every over in reading { end_of(over) - under.x <= permitted }
   }
 }
@@ -139,7 +143,7 @@ spec fn may_lean_back(
   is_neighbor: Bool,
 ) -> Bool {
   base.size == given.size and every k, under in base {
-    permitted = if is_neighbor and k == base.size - 1 { given[k].class.overhang_end } else { 0 }
+    permitted = if is_neighbor and k == base.size - 1 { end_allowance(given[k]) } else { 0 }
     every over in reading { end_of(under) - over.x <= permitted }
   }
 }
