@@ -5,7 +5,7 @@ pub module
 import ./layout/breaking
 import ./layout/line as setting
 import ./layout/placed
-import ./layout/promises { covers, is_rightly_refused, is_well_placed, may_be_line }
+import ./layout/promises { covers, is_exact_width, is_rightly_refused, is_well_placed, may_be_line }
 import ./layout/text
 
 pub const max_length = text.max_length
@@ -91,5 +91,7 @@ pub fn lay_out(clusters: [Cluster], line_width: Length, rules: Rules = Rules {})
 spec fn is_well_set(line: Line, clusters: [Cluster], line_width: Int, rules: Rules) -> Bool {
   line.start <= clusters.size
     and is_well_placed(line.clusters, clusters[line.start..], line_width, rules)
+    and is_exact_width(line.clusters, clusters[line.start..], line.width)
+    and line.width <= line_width
     and may_be_line(clusters, line.start, line.start + line.clusters.size, rules)
 }

@@ -4,7 +4,8 @@ import ./breaking { TooWide, line_end }
 import ./pen { Pen, bare_base_is_solid }
 import ./placed { PlacedCluster, PlacedGlyph, place_cluster }
 import ./promises {
-  bases_of, is_rightly_refused, is_well_placed, loose_width, may_be_line, readings_of,
+  bases_of, is_exact_width, is_rightly_refused, is_well_placed, loose_width, may_be_line,
+  readings_of,
 }
 import ./shape { shape_of }
 import ./text { Cluster, Length, Rules }
@@ -41,6 +42,10 @@ pub fn set_line(clusters: [Cluster], start: Size, line_width: Length, rules: Rul
   }
 
   claim if succeeds {
+    is_exact_width(result.clusters, clusters[start..], result.width) and result.width <= line_width
+  }
+
+  claim if succeeds {
     may_be_line(clusters, start, start + result.clusters.size, rules)
   }
 
@@ -62,6 +67,10 @@ type Draft { placed: List<PlacedCluster>, widths: List<Int> }
 fn fill(clusters: [Cluster], line_width: Length, rules: Rules) -> Draft {
   claim result.widths.size == result.placed.size
   claim is_well_placed(result.placed, clusters, line_width, rules)
+  claim every i, width in result.widths {
+    is_exact_width(result.placed[..i + 1], clusters, width) and width <= line_width
+  }
+
   claim every count in result.placed.size + 1..clusters.size + 1 {
     loose_width(clusters[..count], rules.reading_gap) > line_width
   }
@@ -75,6 +84,11 @@ fn fill(clusters: [Cluster], line_width: Length, rules: Rules) -> Draft {
     // The pen is past everything that's been placed, so whatever it places next keeps the rules.
     invariant is_well_placed(placed, clusters, line_width, rules)
 
+    invariant is_exact_width(placed, clusters, pen.width) and pen.reading_end <= pen.width
+    invariant every i, width in widths {
+      is_exact_width(placed[..i + 1], clusters, width) and width <= line_width
+    }
+
     // Leaning only saves room, so what doesn't fit here wouldn't fit side by side either.
     invariant pen.width <= line_width
     invariant max(pen.base_end, pen.next_reading)
@@ -86,6 +100,8 @@ fn fill(clusters: [Cluster], line_width: Length, rules: Rules) -> Draft {
 
     placed.push(place_cluster(cluster, shape, x))
     proof bare_base_is_solid(placed[at], cluster, line_width, rules)
+    proof bare_base_is_solid(placed[at], cluster, pen.width, rules)
+    proof bare_base_is_solid(placed[at], cluster, pen.width - 1, rules)
     widths.push(pen.width)
   }
 

@@ -171,6 +171,13 @@ spec fn stays_inside(placed: [PlacedCluster], given: [Cluster], width: Int) -> B
   placed.size <= given.size and every i, cluster in placed { is_inside(cluster, given[i], width) }
 }
 
+// Everything that needs room ends within this width, and that's true of no smaller one.
+pub spec fn is_exact_width(placed: [PlacedCluster], given: [Cluster], width: Int) -> Bool {
+  width >= 0
+    and stays_inside(placed, given, width)
+    and (width == 0 or not stays_inside(placed, given, width - 1))
+}
+
 pub spec fn is_well_placed(
   placed: [PlacedCluster],
   given: [Cluster],
