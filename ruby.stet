@@ -5,7 +5,9 @@ pub module
 import ./layout/breaking
 import ./layout/line as setting
 import ./layout/placed
-import ./layout/promises { covers, is_exact_width, is_rightly_refused, is_well_placed, may_be_line }
+import ./layout/promises {
+  covers, has_no_needless_space, is_exact_width, is_rightly_refused, is_well_placed, may_be_line,
+}
 import ./layout/text
 
 pub const max_length = text.max_length
@@ -93,5 +95,6 @@ spec fn is_well_set(line: Line, clusters: [Cluster], line_width: Int, rules: Rul
     and is_well_placed(line.clusters, clusters[line.start..], line_width, rules)
     and is_exact_width(line.clusters, clusters[line.start..], line.width)
     and line.width <= line_width
+    and has_no_needless_space(line.clusters, clusters[line.start..], rules)
     and may_be_line(clusters, line.start, line.start + line.clusters.size, rules)
 }

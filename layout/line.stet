@@ -1,11 +1,12 @@
 // Sets clusters on one line.
 
 import ./breaking { TooWide, line_end }
+import ./earliest { new_pen_wastes_nothing, step_wastes_nothing, wastes_nothing }
 import ./pen { Pen, bare_base_is_solid }
 import ./placed { PlacedCluster, PlacedGlyph, place_cluster }
 import ./promises {
-  bases_of, is_exact_width, is_rightly_refused, is_well_placed, loose_width, may_be_line,
-  readings_of,
+  bases_of, has_no_needless_space, is_exact_width, is_rightly_refused, is_well_placed, loose_width,
+  may_be_line, readings_of,
 }
 import ./shape { shape_of }
 import ./text { Cluster, Length, Rules }
@@ -39,6 +40,7 @@ pub fn set_line(clusters: [Cluster], start: Size, line_width: Length, rules: Rul
   claim if succeeds { result.start == start and result.clusters.size > 0 }
   claim if succeeds {
     is_well_placed(result.clusters, clusters[start..], line_width, rules)
+      and has_no_needless_space(result.clusters, clusters[start..], rules)
   }
 
   claim if succeeds {
@@ -67,6 +69,7 @@ type Draft { placed: List<PlacedCluster>, widths: List<Int> }
 fn fill(clusters: [Cluster], line_width: Length, rules: Rules) -> Draft {
   claim result.widths.size == result.placed.size
   claim is_well_placed(result.placed, clusters, line_width, rules)
+  claim has_no_needless_space(result.placed, clusters, rules)
   claim every i, width in result.widths {
     is_exact_width(result.placed[..i + 1], clusters, width) and width <= line_width
   }
@@ -76,6 +79,7 @@ fn fill(clusters: [Cluster], line_width: Length, rules: Rules) -> Draft {
   }
 
   var placed = List<PlacedCluster>(), widths = List<Int>(), pen = Pen {}
+  proof new_pen_wastes_nothing(clusters, rules)
   for at, cluster in clusters {
     invariant placed.size == at and widths.size == at
     invariant pen.base_end >= 0 and pen.next_reading >= pen.reading_end >= 0
@@ -89,13 +93,18 @@ fn fill(clusters: [Cluster], line_width: Length, rules: Rules) -> Draft {
       is_exact_width(placed[..i + 1], clusters, width) and width <= line_width
     }
 
+    invariant wastes_nothing(pen, clusters, at, rules)
+    invariant has_no_needless_space(placed, clusters, rules)
+
     // Leaning only saves room, so what doesn't fit here wouldn't fit side by side either.
     invariant pen.width <= line_width
     invariant max(pen.base_end, pen.next_reading)
       <= loose_width(clusters[..at], rules.reading_gap) + rules.reading_gap
 
     shape = shape_of(cluster, rules)
+    spec before = pen
     x = pen.advance(cluster, shape, rules)
+    proof step_wastes_nothing(before, pen, clusters, at, shape, x, rules)
     if pen.width > line_width { break }
 
     placed.push(place_cluster(cluster, shape, x))

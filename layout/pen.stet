@@ -4,7 +4,9 @@
 // let it, and whatever it still needs shows up as space beside its base.
 
 import ./placed { PlacedCluster }
-import ./promises { end_allowance, end_of, is_aligned, is_inside, is_whole, solid_width, start_of }
+import ./promises {
+  end_allowance, end_of, is_aligned, is_inside, is_whole, solid_width, start_allowance, start_of,
+}
 import ./shape { Shape }
 import ./text { Cluster, Glyph, Rules, total_width }
 
@@ -18,6 +20,8 @@ pub data Pen {
 
 // Moves past one more cluster, and returns where its box starts.
 pub fn Pen.advance(edit self, cluster: Cluster, shape: Shape, rules: Rules) -> Int {
+  claim @is_just_past(old self, cluster, shape, result, rules)
+
   x = @earliest_start(cluster, shape)
   last = cluster.last()
   @base_end = x + shape.base.end
@@ -67,6 +71,36 @@ pub spec fn Pen.is_past(
     permitted = if is_open { end_allowance(given.base[k]) } else { 0 }
     end_of(glyph) <= @base_end and end_of(glyph) - permitted <= @next_reading
   }
+}
+
+// Neither the cluster at x nor the pen has gone further than the pen before them demanded.
+pub spec fn Pen.is_just_past(
+  self,
+  before: Pen,
+  cluster: Cluster,
+  shape: Shape,
+  x: Int,
+  rules: Rules,
+) -> Bool {
+  opaque
+  base_end = x + shape.base.end
+  is_base_blocked = x + shape.base.start
+    <= max(before.base_end, before.reading_end - start_allowance(cluster.base[0]))
+  next_reading =
+    max(before.next_reading, base_end - end_allowance(cluster.base[cluster.base.size - 1]))
+  if @base_end > base_end { return false }
+  if cluster.reading.is_empty() {
+    return is_base_blocked
+      and @reading_end <= before.reading_end
+      and @next_reading <= next_reading
+      and (@width <= before.width or not has_room(cluster.base, @width - 1 - x))
+  }
+
+  reading_end = x + shape.reading.end
+  (is_base_blocked or x + shape.reading.start <= before.next_reading)
+    and @reading_end <= reading_end
+    and @next_reading <= max(next_reading, reading_end + rules.reading_gap)
+    and @width <= max(base_end, reading_end)
 }
 
 // Each character of a solid base ends within this room, unless it may hang.

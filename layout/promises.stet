@@ -190,6 +190,32 @@ pub spec fn is_well_placed(
     and overhangs_as_permitted(placed, given)
 }
 
+// The next three terms compare with every way to place the glyphs that keeps the rules above.
+
+// A line of this width could hold the first `count` clusters.
+pub spec fn can_fit(given: [Cluster], count: Int, line_width: Int, rules: Rules) -> Bool {
+  opaque
+  any other: List<PlacedCluster> {
+    other.size >= count and is_well_placed(other, given, line_width, rules)
+  }
+}
+
+// No line, however wide, could start the cluster at this index before x.
+pub spec fn is_earliest_start(x: Int, given: [Cluster], at: Int, rules: Rules) -> Bool {
+  opaque
+  every other: List<PlacedCluster> {
+    every width: Int {
+      if width >= 0 and 0 <= at < other.size and is_well_placed(other, given, width, rules) {
+        x <= start_of(other[at])
+      }
+    }
+  }
+}
+
+pub spec fn has_no_needless_space(placed: [PlacedCluster], given: [Cluster], rules: Rules) -> Bool {
+  every i, cluster in placed { is_earliest_start(start_of(cluster), given, i, rules) }
+}
+
 // Each of the paragraph's first `count` clusters belongs to exactly one line, and no line is empty.
 pub spec fn covers(lines: [Line], count: Int) -> Bool {
   next_start(lines) == count and every i, line in lines {
