@@ -6,7 +6,8 @@ import ./layout/breaking
 import ./layout/line as setting
 import ./layout/placed
 import ./layout/promises {
-  covers, has_no_needless_space, is_exact_width, is_rightly_refused, is_well_placed, may_be_line,
+  covers, has_no_needless_space, is_exact_width, is_full, is_rightly_refused, is_well_placed,
+  may_be_line,
 }
 import ./layout/text
 
@@ -97,4 +98,5 @@ spec fn is_well_set(line: Line, clusters: [Cluster], line_width: Int, rules: Rul
     and line.width <= line_width
     and has_no_needless_space(line.clusters, clusters[line.start..], rules)
     and may_be_line(clusters, line.start, line.start + line.clusters.size, rules)
+    and is_full(clusters, line.start, line.start + line.clusters.size, line_width, rules)
 }

@@ -1,7 +1,7 @@
 // Chooses where lines end.
 
 import ./pen { Pen }
-import ./promises { is_unbreakable, may_be_line, must_stay_together }
+import ./promises { is_break, is_unbreakable, may_be_line, must_stay_together }
 import ./shape { shape_of }
 import ./text { Cluster, Rules }
 
@@ -19,6 +19,10 @@ pub fn line_end(clusters: [Cluster], start: Size, limit: Size, rules: Rules) -> 
   require start < clusters.size, start <= limit <= clusters.size
   claim if succeeds {
     start < result <= limit and may_be_line(clusters, start, result, rules)
+  }
+
+  claim if succeeds {
+    is_unbreakable(clusters, result, limit + 1) and (is_break(clusters, result) or result == limit)
   }
 
   claim if fails TooWide(problem) {

@@ -69,7 +69,9 @@ pub proof fn step_wastes_nothing(
 
 pub proof fn width_is_least(pen: Pen, given: [Cluster], count: Int, width: Int, rules: Rules) {
   require wastes_nothing(pen, given, count, rules)
-  claim if 0 <= width < pen.width { not can_fit(given, count, width, rules) }
+  claim if 0 <= width < pen.width {
+    every more in count..=given.size { not can_fit(given, more, width, rules) }
+  }
 }
 
 // The other line's cluster meets the pen's demands, so it's no earlier than the pen's. So it ends

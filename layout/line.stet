@@ -1,12 +1,12 @@
 // Sets clusters on one line.
 
 import ./breaking { TooWide, line_end }
-import ./earliest { new_pen_wastes_nothing, step_wastes_nothing, wastes_nothing }
+import ./earliest { new_pen_wastes_nothing, step_wastes_nothing, wastes_nothing, width_is_least }
 import ./pen { Pen, bare_base_is_solid }
 import ./placed { PlacedCluster, PlacedGlyph, place_cluster }
 import ./promises {
-  bases_of, has_no_needless_space, is_exact_width, is_rightly_refused, is_well_placed, loose_width,
-  may_be_line, readings_of,
+  bases_of, can_fit, has_no_needless_space, is_exact_width, is_full, is_rightly_refused,
+  is_well_placed, loose_width, may_be_line, readings_of,
 }
 import ./shape { shape_of }
 import ./text { Cluster, Length, Rules }
@@ -49,6 +49,7 @@ pub fn set_line(clusters: [Cluster], start: Size, line_width: Length, rules: Rul
 
   claim if succeeds {
     may_be_line(clusters, start, start + result.clusters.size, rules)
+      and is_full(clusters, start, start + result.clusters.size, line_width, rules)
   }
 
   claim if fails TooWide(problem) {
@@ -75,7 +76,8 @@ fn fill(clusters: [Cluster], line_width: Length, rules: Rules) -> Draft {
   }
 
   claim every count in result.placed.size + 1..clusters.size + 1 {
-    loose_width(clusters[..count], rules.reading_gap) > line_width
+    not can_fit(clusters, count, line_width, rules)
+      and loose_width(clusters[..count], rules.reading_gap) > line_width
   }
 
   var placed = List<PlacedCluster>(), widths = List<Int>(), pen = Pen {}
@@ -105,6 +107,7 @@ fn fill(clusters: [Cluster], line_width: Length, rules: Rules) -> Draft {
     spec before = pen
     x = pen.advance(cluster, shape, rules)
     proof step_wastes_nothing(before, pen, clusters, at, shape, x, rules)
+    proof width_is_least(pen, clusters, at + 1, line_width, rules)
     if pen.width > line_width { break }
 
     placed.push(place_cluster(cluster, shape, x))

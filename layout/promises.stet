@@ -228,7 +228,7 @@ spec fn next_start(lines: [Line]) -> Int {
 }
 
 // A line may end just before the cluster at this index.
-spec fn is_break(clusters: [Cluster], at: Int) -> Bool {
+pub spec fn is_break(clusters: [Cluster], at: Int) -> Bool {
   if at <= 0 or at >= clusters.size { return at == clusters.size }
   before = clusters[at - 1].base
   before[before.size - 1].class.may_end_line and clusters[at].base[0].class.may_begin_line
@@ -240,6 +240,21 @@ pub spec fn is_unbreakable(clusters: [Cluster], start: Int, end: Int) -> Bool {
 
 pub spec fn may_be_line(clusters: [Cluster], start: Int, end: Int, rules: Rules) -> Bool {
   is_break(clusters, end) or (rules.may_force_breaks and is_unbreakable(clusters, start, end))
+}
+
+// No later legal break could have fitted. If the break is forced, nor could one more cluster.
+pub spec fn is_full(
+  clusters: [Cluster],
+  start: Int,
+  end: Int,
+  line_width: Int,
+  rules: Rules,
+) -> Bool {
+  0 <= start <= clusters.size and every later in end + 1..=clusters.size {
+    if is_break(clusters, later) or not is_break(clusters, end) {
+      not can_fit(clusters[start..], later - start, line_width, rules)
+    }
+  }
 }
 
 pub spec fn must_stay_together(clusters: [Cluster], start: Int, end: Int, rules: Rules) -> Bool {
