@@ -1,10 +1,11 @@
 // What follows from the claims on `lay_out`, in terms of what would harm a reader.
 
+import ./layout/breaking { TooWide }
 import ./layout/line { Line }
 import ./layout/placed { PlacedCluster, PlacedGlyph }
 import ./layout/promises {
-  bases_of, end_of, is_before, is_row_of, is_tier_at, is_well_placed, readings_of, room_before,
-  solid_width,
+  bases_of, can_fit, covers, end_of, is_before, is_break, is_rightly_refused, is_row_of, is_tier_at,
+  is_well_placed, readings_of, room_before, solid_width,
 }
 import ./layout/text { Cluster, Glyph, Rules }
 
@@ -44,6 +45,57 @@ pub proof fn spacing_is_even(
   claim if is_spread { 0 <= space - 2 * (placed[0].x - x) <= 3 } else { space == 0 }
 
   room_grows_evenly(i, j, given.size, box_width - solid_width(given), is_spread)
+}
+
+// A refused paragraph couldn't have been set at all, even by ending its earlier lines elsewhere.
+// Whatever lines hold it, one of them breaks a rule.
+pub proof fn refusal_is_unavoidable(
+  clusters: [Cluster],
+  problem: TooWide,
+  lines: [Line],
+  line_width: Int,
+  rules: Rules,
+) {
+  require is_rightly_refused(clusters, problem, line_width, rules), covers(lines, clusters.size)
+  claim not every line in lines { is_legal(line, clusters, line_width, rules) }
+
+  line = lines[line_holding(lines, clusters.size, problem.start, 0)]
+  if is_legal(line, clusters, line_width, rules) {
+    tail_fits(line, clusters, problem.start, problem.end, line_width, rules)
+  }
+}
+
+spec fn is_legal(line: Line, clusters: [Cluster], line_width: Int, rules: Rules) -> Bool {
+  line.start <= clusters.size
+    and is_well_placed(line.clusters, clusters[line.start..], line_width, rules)
+    and (rules.may_force_breaks or is_break(clusters, line.start + line.clusters.size))
+}
+
+// The index of the line that holds a cluster, searching from the line at `from`.
+spec fn line_holding(lines: [Line], count: Int, cluster: Int, from: Int) -> Int {
+  require covers(lines, count), 0 <= from < lines.size, lines[from].start <= cluster < count
+  decreases lines.size - from
+  claim 0 <= result < lines.size
+  claim lines[result].start <= cluster < lines[result].start + lines[result].clusters.size
+
+  if cluster < lines[from].start + lines[from].clusters.size { return from }
+  line_holding(lines, count, cluster, from + 1)
+}
+
+// What fits in the middle of a line would fit at the start of one.
+proof fn tail_fits(
+  line: Line,
+  clusters: [Cluster],
+  start: Int,
+  end: Int,
+  line_width: Int,
+  rules: Rules,
+) {
+  require is_legal(line, clusters, line_width, rules)
+  require line.start <= start < end <= line.start + line.clusters.size
+  claim can_fit(clusters[start..], end - start, line_width, rules)
+
+  prove is_well_placed(line.clusters[start - line.start..], clusters[start..], line_width, rules)
 }
 
 proof fn room_grows_evenly(i: Int, j: Int, count: Int, spare: Int, is_spread: Bool) {

@@ -75,9 +75,7 @@ pub fn lay_out(clusters: [Cluster], line_width: Length, rules: Rules = Rules {})
     every line in result { is_well_set(line, clusters, line_width, rules) }
   }
 
-  claim if fails TooWide(problem) {
-    is_rightly_refused(clusters, problem.start, problem.end, line_width, rules)
-  }
+  claim if fails TooWide(problem) { is_rightly_refused(clusters, problem, line_width, rules) }
 
   claim terminates
 

@@ -1,7 +1,10 @@
 // Chooses where lines end.
 
+import ./earliest { new_pen_wastes_nothing, step_wastes_nothing, wastes_nothing, width_is_least }
 import ./pen { Pen }
-import ./promises { is_break, is_unbreakable, may_be_line, must_stay_together }
+import ./promises {
+  can_fit, is_break, is_unbreakable, may_be_line, must_stay_together, needs_width,
+}
 import ./shape { shape_of }
 import ./text { Cluster, Rules }
 
@@ -29,6 +32,7 @@ pub fn line_end(clusters: [Cluster], start: Size, limit: Size, rules: Rules) -> 
     problem.start == start
       and problem.end > limit
       and must_stay_together(clusters, start, problem.end, rules)
+      and needs_width(clusters[start..problem.end], problem.width, rules)
   }
 
   for last in reverse start..limit {
@@ -57,7 +61,24 @@ fn next_break(clusters: [Cluster], start: Size) -> Size {
 }
 
 fn natural_width(clusters: [Cluster], rules: Rules) -> Int {
+  claim needs_width(clusters, result, rules)
+
   var pen = Pen {}
-  for cluster in clusters { _ = pen.advance(cluster, shape_of(cluster, rules), rules) }
+  proof new_pen_wastes_nothing(clusters, rules)
+  for at, cluster in clusters {
+    invariant wastes_nothing(pen, clusters, at, rules)
+
+    shape = shape_of(cluster, rules)
+    spec before = pen
+    x = pen.advance(cluster, shape, rules)
+    proof step_wastes_nothing(before, pen, clusters, at, shape, x, rules)
+  }
+
+  prove every narrower in 0..pen.width {
+    not can_fit(clusters, clusters.size, narrower, rules)
+  } by {
+    width_is_least(pen, clusters, clusters.size, narrower, rules)
+  }
+
   pen.width
 }

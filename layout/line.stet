@@ -52,9 +52,7 @@ pub fn set_line(clusters: [Cluster], start: Size, line_width: Length, rules: Rul
       and is_full(clusters, start, start + result.clusters.size, line_width, rules)
   }
 
-  claim if fails TooWide(problem) {
-    is_rightly_refused(clusters, problem.start, problem.end, line_width, rules)
-  }
+  claim if fails TooWide(problem) { is_rightly_refused(clusters, problem, line_width, rules) }
 
   var draft = fill(clusters[start..], line_width, rules)
   end = line_end(clusters, start, start + draft.placed.size, rules)

@@ -1,6 +1,7 @@
 // The terms that the package's claims use. They're about the glyphs that a user gets back, and call
 // none of the code that they judge.
 
+import ./breaking { TooWide }
 import ./line { Line }
 import ./placed { PlacedCluster, PlacedGlyph }
 import ./text { Cluster, Glyph, Rules }
@@ -258,8 +259,9 @@ pub spec fn is_full(
 }
 
 pub spec fn must_stay_together(clusters: [Cluster], start: Int, end: Int, rules: Rules) -> Bool {
-  0 <= start < end <= clusters.size
-    and if rules.may_force_breaks { end == start + 1 } else { is_unbreakable(clusters, start, end) }
+  if not (0 <= start < end <= clusters.size) { return false }
+  if rules.may_force_breaks { return end == start + 1 }
+  is_unbreakable(clusters, start, end) and is_break(clusters, end)
 }
 
 // The room that clusters would take if nothing leaned, with a gap between each two.
@@ -267,13 +269,22 @@ pub spec fn loose_width(clusters: [Cluster], gap: Int) -> Int {
   clusters.sum(cluster => max(solid_width(cluster.base), solid_width(cluster.reading)) + gap) - gap
 }
 
+// No line that's narrower than this could hold all of these clusters.
+pub spec fn needs_width(clusters: [Cluster], width: Int, rules: Rules) -> Bool {
+  every narrower in 0..width { not can_fit(clusters, clusters.size, narrower, rules) }
+}
+
+// The loose width doesn't depend on the rules of placement, so it would still protect text that
+// plainly fits if one of them were made too strict.
 pub spec fn is_rightly_refused(
   clusters: [Cluster],
-  start: Int,
-  end: Int,
+  problem: TooWide,
   line_width: Int,
   rules: Rules,
 ) -> Bool {
+  TooWide { start, end, width } = problem
   must_stay_together(clusters, start, end, rules)
+    and not can_fit(clusters[start..], end - start, line_width, rules)
+    and needs_width(clusters[start..end], width, rules)
     and loose_width(clusters[start..end], rules.reading_gap) > line_width
 }
