@@ -137,3 +137,13 @@ test "the largest lengths don't overflow" {
     rules,
   ) fails TooWide { start: 0, end: 1, width: 0x2_ffff_fffd }
 }
+
+// A layout that looked at the rest of the paragraph for each line would run out of time here.
+test "a paragraph as long as a novel is set, or refused, in full" {
+  stops = plain("。".repeat(300_000))
+  expect ruby.lay_out(stops, 60) fails TooWide { start: 0, end: 300_000, width: 6_000_000 }
+  expect ruby.lay_out(stops, 6_000_000).map(line => line.width) == [6_000_000]
+
+  lines = ruby.lay_out(stops, 60, Rules { may_force_breaks: true })
+  expect lines.size == 100_000 and lines.all(line => line.width == 60)
+}
