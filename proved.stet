@@ -130,12 +130,6 @@ proof fn bases_form_a_row(
   if count > 0 {
     last = count - 1
     bases_form_a_row(placed, given, last, line_width, rules)
-    rows_join(
-      bases_of(placed[..last]),
-      given[..last].flat_map(cluster => cluster.base),
-      placed[last].base,
-      given[last].base,
-    )
   }
 }
 
@@ -157,21 +151,5 @@ proof fn readings_form_a_row(
   if count > 0 {
     last = count - 1
     readings_form_a_row(placed, given, last, line_width, rules)
-    rows_join(
-      readings_of(placed[..last]),
-      given[..last].flat_map(cluster => cluster.reading),
-      placed[last].reading,
-      given[last].reading,
-    )
   }
-}
-
-proof fn rows_join(
-  left: [PlacedGlyph],
-  left_text: [Glyph],
-  right: [PlacedGlyph],
-  right_text: [Glyph],
-) {
-  require is_row_of(left, left_text), is_row_of(right, right_text), is_before(left, right, 0)
-  claim is_row_of(left + right, left_text + right_text)
 }

@@ -1,10 +1,8 @@
 // Chooses where lines end.
 
-import ./earliest { new_pen_wastes_nothing, step_wastes_nothing, wastes_nothing, width_is_least }
+import ./earliest { step_wastes_nothing, wastes_nothing }
 import ./pen { Pen }
-import ./promises {
-  can_fit, is_break, is_unbreakable, may_be_line, must_stay_together, needs_width,
-}
+import ./promises { is_break, is_unbreakable, may_be_line, must_stay_together, needs_width }
 import ./shape { shape_of }
 import ./text { Cluster, Rules }
 
@@ -36,8 +34,6 @@ pub fn line_end(clusters: [Cluster], start: Size, limit: Size, rules: Rules) -> 
   }
 
   for last in reverse start..limit {
-    invariant is_unbreakable(clusters, last, limit + 1)
-
     if may_break_after(clusters, last) { return last + 1 }
   }
 
@@ -64,20 +60,14 @@ fn natural_width(clusters: [Cluster], rules: Rules) -> Int {
   claim needs_width(clusters, result, rules)
 
   var pen = Pen {}
-  proof new_pen_wastes_nothing(clusters, rules)
   for at, cluster in clusters {
+    // No line could hold the clusters so far in less room.
     invariant wastes_nothing(pen, clusters, at, rules)
 
     shape = shape_of(cluster, rules)
     spec before = pen
     x = pen.advance(cluster, shape, rules)
     proof step_wastes_nothing(before, pen, clusters, at, shape, x, rules)
-  }
-
-  prove every narrower in 0..pen.width {
-    not can_fit(clusters, clusters.size, narrower, rules)
-  } by {
-    width_is_least(pen, clusters, clusters.size, narrower, rules)
   }
 
   pen.width

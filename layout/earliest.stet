@@ -3,10 +3,7 @@
 
 import ./pen { Pen, bare_base_is_solid }
 import ./placed { PlacedCluster }
-import ./promises {
-  can_fit, end_of, is_aligned, is_earliest_start, is_well_placed, is_whole, start_allowance,
-  start_of,
-}
+import ./promises { can_fit, is_earliest_start, is_well_placed, start_allowance, start_of }
 import ./shape { Shape }
 import ./text { Cluster, Rules }
 
@@ -93,21 +90,5 @@ proof fn stays_behind(
   claim x <= start_of(other[at])
   claim meets_demands(other, after, given, at + 1, width)
 
-  has_shape(other[at], given[at], shape, rules)
   bare_base_is_solid(other[at], given[at], width, rules)
-  prove x <= start_of(other[at])
-  prove after.width <= width
-}
-
-proof fn has_shape(placed: PlacedCluster, given: Cluster, shape: Shape, rules: Rules) {
-  require is_whole(placed, given), is_aligned(placed, given, rules), shape.is_aligned(given, rules)
-
-  spec x = start_of(placed)
-
-  claim placed.base[0].x == x + shape.base.start
-  claim end_of(placed.base[placed.base.size - 1]) == x + shape.base.end
-  claim if given.reading.size > 0 {
-    placed.reading[0].x == x + shape.reading.start
-      and end_of(placed.reading[placed.reading.size - 1]) == x + shape.reading.end
-  }
 }

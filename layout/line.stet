@@ -5,7 +5,7 @@ import ./earliest { new_pen_wastes_nothing, step_wastes_nothing, wastes_nothing,
 import ./pen { Pen, bare_base_is_solid }
 import ./placed { PlacedCluster, PlacedGlyph, place_cluster }
 import ./promises {
-  bases_of, can_fit, has_no_needless_space, is_exact_width, is_full, is_rightly_refused,
+  bases_of, can_fit, has_no_needless_space, is_exact_width, is_full, is_inside, is_rightly_refused,
   is_well_placed, loose_width, may_be_line, readings_of,
 }
 import ./shape { shape_of }
@@ -88,11 +88,13 @@ fn fill(clusters: [Cluster], line_width: Length, rules: Rules) -> Draft {
     // The pen is past everything that's been placed, so whatever it places next keeps the rules.
     invariant is_well_placed(placed, clusters, line_width, rules)
 
+    // The line may be cut after any cluster, so each one's width has to be exact.
     invariant is_exact_width(placed, clusters, pen.width) and pen.reading_end <= pen.width
     invariant every i, width in widths {
       is_exact_width(placed[..i + 1], clusters, width) and width <= line_width
     }
 
+    // No other line gets ahead of the pen, so what doesn't fit here wouldn't fit on any.
     invariant wastes_nothing(pen, clusters, at, rules)
     invariant has_no_needless_space(placed, clusters, rules)
 
@@ -109,10 +111,14 @@ fn fill(clusters: [Cluster], line_width: Length, rules: Rules) -> Draft {
     if pen.width > line_width { break }
 
     placed.push(place_cluster(cluster, shape, x))
-    proof bare_base_is_solid(placed[at], cluster, line_width, rules)
-    proof bare_base_is_solid(placed[at], cluster, pen.width, rules)
-    proof bare_base_is_solid(placed[at], cluster, pen.width - 1, rules)
     widths.push(pen.width)
+
+    // The pen measures a base with no reading as if it were solid, to see what hangs.
+    proof {
+      bare_base_is_solid(placed[at], cluster, pen.width, rules)
+      bare_base_is_solid(placed[at], cluster, pen.width - 1, rules)
+      prove is_inside(placed[at], cluster, pen.width)
+    }
   }
 
   Draft { placed, widths }

@@ -69,13 +69,6 @@ fn place_glyphs(glyphs: [Glyph], span: Span, box_x: Int) -> List<PlacedGlyph> {
     invariant solid_x == start + solid_width(glyphs[..at])
     invariant is_row_of(placed, glyphs[..at])
     invariant shares_room(placed, glyphs, span, box_x)
-    invariant if at > 0 {
-      placed[0].x == start
-        and end_of(placed[at - 1]) == solid_x + share(at - 1, glyphs.size, spare)
-        and every earlier in placed {
-          start <= earlier.x and end_of(earlier) <= end_of(placed[at - 1])
-        }
-    }
 
     proof shares_grow(at, glyphs.size, spare)
     x = solid_x + space_before(at, glyphs.size, spare)

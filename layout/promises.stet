@@ -34,7 +34,8 @@ pub spec fn is_whole(placed: PlacedCluster, given: Cluster) -> Bool {
   is_row_of(placed.base, given.base) and is_row_of(placed.reading, given.reading)
 }
 
-// How much of a tier's spare room comes before its glyph at this index.
+// How much of a tier's spare room comes before its glyph at this index. This restates the rule,
+// so `spacing_is_even` in proved.stet checks it against what a reader would see.
 pub spec fn room_before(index: Int, count: Int, spare: Int, is_spread: Bool) -> Int {
   opaque
 
@@ -45,6 +46,7 @@ pub spec fn room_before(index: Int, count: Int, spare: Int, is_spread: Bool) -> 
   margin + (spare - 2 * margin) * index / (count - 1)
 }
 
+// The glyphs are side by side, or spread, in the middle of a box that starts at x.
 pub spec fn is_tier_at(
   placed: [PlacedGlyph],
   given: [Glyph],
