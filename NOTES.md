@@ -21,6 +21,6 @@
 - An overhang that's larger than its character's width counts as that width.
 - `reading_gap` also applies between the per-character readings of one word, but not at a line's ends.
 - Spreading puts equal spaces between glyphs and half as much at each end. A single glyph is centered, rounding toward the line's start.
-- Lines are filled one at a time, and aren't justified.
+- Lines are filled one at a time, each as far as it can be, and aren't justified. A forced break comes after the last cluster that fits.
 - A paragraph may begin or end with any character, whatever its class. An empty one has no lines.
 - Any number of characters may hang at a line's end, including the last ones of a word that's kept together with no reading. They're returned with positions, and never count toward its `width`, even if they'd fit.

@@ -54,18 +54,31 @@ A `Line` has its `width`, and its placed `clusters`, which are the paragraph's `
 demo/main.stet prints an SVG of Japanese, Chinese and Spanish: `stet run demo/main.stet > ruby.svg`. bench/main.stet times paragraphs of a million clusters, which take under a second each.
 
 ## What's proved
-These hold for all the lines that `lay_out` returns. layout/promises.stet defines the terms.
+layout/promises.stet defines the terms, and proved.stet has what follows from them.
+
+`plain`, `per_character` and `whole_word` keep every character, in order, and give each base just the reading and the alignment that you gave it.
+
+These hold for all the lines that `lay_out` returns:
 - Every cluster is on exactly one line, in order, with all of its base and all of its reading. So a reading is never split, or parted from its base.
 - A reading is centered on its base, to within one unit.
+- Within a cluster, a tier that its alignment doesn't spread has no holes. In one that's spread, the spaces differ by one unit at most, and each is twice the space before the first glyph, plus up to three units from rounding.
 - Base characters never overlap. Nor do readings, which are at least `reading_gap` apart.
 - No reading passes either end of the line. Nor does a base character, unless it has no reading and its class lets it hang.
-- Beyond its own base, a reading covers only the one character on each side, and no more of it than its class allows.
-- A line ends only where the classes allow. With `may_force_breaks`, it may also end elsewhere if they allow no break inside it.
+- Beyond its own base, a reading covers only the one character on each side, no more of it than its class allows, and never more than its width.
+- A line's `width` is exactly how far its glyphs reach, leaving out those that may hang.
+- `base_tier` and `reading_tier` give all of the line's glyphs, in order, at those positions.
+- A line ends where the classes allow, unless you ask for `may_force_breaks`.
 
-`lay_out` always ends. It refuses only text that can't be split, and that would be too wide if nothing leaned or hung and there were a `reading_gap` between each two clusters.
+The rest compare the result with every other way to place the glyphs that keeps those rules and the same alignments:
+- No needless space is added, since no cluster could start any earlier on its line.
+- Each line is full, since it couldn't have reached any later break that the classes allow.
+- A break is forced only if no legal one could have fitted on that line, earlier or later, and it comes after the last cluster that could fit.
+- A paragraph is refused only if it couldn't be set at all, whether by leaning, by hanging or by ending its lines elsewhere. The clusters that `TooWide` names can't be split and don't fit the line, or any line that's narrower than its `width`.
+
+`lay_out` always ends.
 
 ## What's only tested, or checked at run time
-- Comparing layouts with a slow model tests that spreading is even, that no needless space is added, that lines are as full as they can be, that text which only just fits isn't refused, and that the widths in `Line` and `TooWide` are exact.
-- Examples test `plain`, `per_character`, `whole_word`, `base_tier` and `reading_tier`.
-- A length that's out of range, an empty base, or the wrong number of readings for `per_character` is the caller's mistake, and panics. `Length.of(n)` tests a number from outside.
-- Arithmetic is checked for overflow as it runs. It would take about two billion glyphs to cause one.
+- That the `width` in `TooWide` is enough for its clusters is only tested, and so is that they're the first in the paragraph that don't fit. Those tests compare whole layouts and refusals with a slow model, on paragraphs of up to 120 clusters, with lines of 15 to 50 and more, long words, and long runs with no break.
+- Speed isn't proved. A test lays out 300,000 clusters within the tests' time limit.
+- A length that's out of range, an empty base, or the wrong number of readings for `per_character` is the caller's mistake. It's checked at run time and panics, and a test makes each mistake. `Length.of(n)` tests a number from outside.
+- Arithmetic is checked for overflow as it runs. It would take about two billion glyphs to cause one, and the proofs say nothing of such a call.
