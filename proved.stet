@@ -1,6 +1,7 @@
 // What follows from the claims on `lay_out`, in terms of what would harm a reader.
 
 import ./layout/breaking { TooWide }
+import ./layout/fitting { is_legal, tail_fits }
 import ./layout/line { Line }
 import ./layout/placed { PlacedCluster, PlacedGlyph }
 import ./layout/promises {
@@ -65,12 +66,6 @@ pub proof fn refusal_is_unavoidable(
   }
 }
 
-spec fn is_legal(line: Line, clusters: [Cluster], line_width: Int, rules: Rules) -> Bool {
-  line.start <= clusters.size
-    and is_well_placed(line.clusters, clusters[line.start..], line_width, rules)
-    and (rules.may_force_breaks or is_break(clusters, line.start + line.clusters.size))
-}
-
 // The index of the line that holds a cluster, searching from the line at `from`.
 spec fn line_holding(lines: [Line], count: Int, cluster: Int, from: Int) -> Int {
   require covers(lines, count), 0 <= from < lines.size, lines[from].start <= cluster < count
@@ -80,22 +75,6 @@ spec fn line_holding(lines: [Line], count: Int, cluster: Int, from: Int) -> Int 
 
   if cluster < lines[from].start + lines[from].clusters.size { return from }
   line_holding(lines, count, cluster, from + 1)
-}
-
-// What fits in the middle of a line would fit at the start of one.
-proof fn tail_fits(
-  line: Line,
-  clusters: [Cluster],
-  start: Int,
-  end: Int,
-  line_width: Int,
-  rules: Rules,
-) {
-  require is_legal(line, clusters, line_width, rules)
-  require line.start <= start < end <= line.start + line.clusters.size
-  claim can_fit(clusters[start..], end - start, line_width, rules)
-
-  prove is_well_placed(line.clusters[start - line.start..], clusters[start..], line_width, rules)
 }
 
 proof fn room_grows_evenly(i: Int, j: Int, count: Int, spare: Int, is_spread: Bool) {

@@ -3,11 +3,12 @@
 pub module
 
 import ./layout/breaking
+import ./layout/fitting { all_of_a_line_fits }
 import ./layout/line as setting
 import ./layout/placed
 import ./layout/promises {
-  covers, has_no_needless_space, is_exact_width, is_full, is_rightly_refused, is_well_placed,
-  may_be_line,
+  all_fit_before, covers, has_no_needless_space, is_exact_width, is_full, is_rightly_refused,
+  is_well_placed, may_be_line,
 }
 import ./layout/text
 
@@ -76,12 +77,16 @@ pub fn lay_out(clusters: [Cluster], line_width: Length, rules: Rules = Rules {})
   }
 
   claim if fails TooWide(problem) { is_rightly_refused(clusters, problem, line_width, rules) }
+  claim if fails TooWide(problem) { all_fit_before(clusters, problem.start, line_width, rules) }
 
   claim terminates
 
   var lines = List<Line>(), start: Size = 0
   while start < clusters.size {
+    invariant all_fit_before(clusters, start, line_width, rules)
+
     line = setting.set_line(clusters, start, line_width, rules)
+    proof all_of_a_line_fits(line, clusters, line_width, rules)
     start = line.end()
     lines.push(line)
   }

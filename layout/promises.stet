@@ -266,6 +266,19 @@ pub spec fn must_stay_together(clusters: [Cluster], start: Int, end: Int, rules:
   is_unbreakable(clusters, start, end) and is_break(clusters, end)
 }
 
+// If clusters that have to stay together start before this index, they end by it too, and could fit
+// on a line of their own.
+pub spec fn all_fit_before(clusters: [Cluster], at: Int, line_width: Int, rules: Rules) -> Bool {
+  opaque
+  every start in 0..at {
+    every end in start + 1..=clusters.size {
+      if must_stay_together(clusters, start, end, rules) {
+        end <= at and can_fit(clusters[start..], end - start, line_width, rules)
+      }
+    }
+  }
+}
+
 // The room that clusters would take if nothing leaned, with a gap between each two.
 pub spec fn loose_width(clusters: [Cluster], gap: Int) -> Int {
   clusters.sum(cluster => max(solid_width(cluster.base), solid_width(cluster.reading)) + gap) - gap

@@ -1,0 +1,46 @@
+// Proves that text which has been set on a line can't be to blame for a refusal.
+
+import ./line { Line }
+import ./promises { all_fit_before, can_fit, is_break, is_well_placed, must_stay_together }
+import ./text { Cluster, Rules }
+
+pub spec fn is_legal(line: Line, clusters: [Cluster], line_width: Int, rules: Rules) -> Bool {
+  line.start <= clusters.size
+    and is_well_placed(line.clusters, clusters[line.start..], line_width, rules)
+    and (rules.may_force_breaks or is_break(clusters, line.start + line.clusters.size))
+}
+
+// What fits in the middle of a line would fit at the start of one.
+pub proof fn tail_fits(
+  line: Line,
+  clusters: [Cluster],
+  start: Int,
+  end: Int,
+  line_width: Int,
+  rules: Rules,
+) {
+  require is_legal(line, clusters, line_width, rules)
+  require line.start <= start < end <= line.start + line.clusters.size
+  claim can_fit(clusters[start..], end - start, line_width, rules)
+
+  prove is_well_placed(line.clusters[start - line.start..], clusters[start..], line_width, rules)
+}
+
+pub proof fn all_of_a_line_fits(line: Line, clusters: [Cluster], line_width: Int, rules: Rules) {
+  require is_legal(line, clusters, line_width, rules)
+  require all_fit_before(clusters, line.start, line_width, rules)
+
+  spec line_end = line.start + line.clusters.size
+
+  claim all_fit_before(clusters, line_end, line_width, rules)
+
+  prove every start in line.start..line_end {
+    every end in start + 1..=clusters.size {
+      if must_stay_together(clusters, start, end, rules) {
+        end <= line_end and can_fit(clusters[start..], end - start, line_width, rules)
+      }
+    }
+  } by {
+    tail_fits(line, clusters, start, end, line_width, rules)
+  }
+}
