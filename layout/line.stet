@@ -1,12 +1,12 @@
 // Sets clusters on one line.
 
-import ./breaking { TooWide, line_end }
+import ./breaking { TooWide, earliest_end, line_end }
 import ./earliest { new_pen_wastes_nothing, step_wastes_nothing, wastes_nothing, width_is_least }
 import ./pen { Pen, bare_base_is_solid }
 import ./placed { PlacedCluster, PlacedGlyph, place_cluster }
 import ./promises {
   bases_of, can_fit, has_no_needless_space, is_exact_width, is_full, is_inside, is_rightly_refused,
-  is_well_placed, loose_width, may_be_line, readings_of,
+  is_well_placed, loose_width, may_be_line, needs_width, readings_of,
 }
 import ./shape { shape_of }
 import ./text { Cluster, Length, Rules }
@@ -55,18 +55,35 @@ pub fn set_line(clusters: [Cluster], start: Size, line_width: Length, rules: Rul
   claim if fails TooWide(problem) { is_rightly_refused(clusters, problem, line_width, rules) }
 
   var draft = fill(clusters[start..], line_width, rules)
-  end = line_end(clusters, start, start + draft.placed.size, rules)
+  end = line_end(clusters, start, start + draft.placed.size, rules) else {
+    run_end = earliest_end(clusters, start, rules)
+    fail TooWide { start, end: run_end, width: natural_width(clusters[start..run_end], rules) }
+  }
+
   draft.placed.truncate(end - start)
   Line { start, clusters: draft.placed, width: draft.widths[end - start - 1] }
 }
+
+// How wide a line has to be to hold all of these clusters.
+fn natural_width(clusters: [Cluster], rules: Rules) -> Int {
+  require clusters.size > 0
+  claim needs_width(clusters, result, rules)
+
+  fill(clusters, endless, rules).widths[clusters.size - 1]
+}
+
+// The width of a line that has room for anything.
+const endless = Int.max_value()
 
 // As many clusters as fit on a line, and how wide the line is if it ends after each of them.
 type Draft { placed: List<PlacedCluster>, widths: List<Int> }
 
 // Each line is measured afresh, since a reading that could lean back in the middle of a line needs
 // room of its own at the start of one.
-fn fill(clusters: [Cluster], line_width: Length, rules: Rules) -> Draft {
+fn fill(clusters: [Cluster], line_width: Int, rules: Rules) -> Draft {
+  require line_width >= 0
   claim result.widths.size == result.placed.size
+  claim if line_width == endless { result.placed.size == clusters.size }
   claim is_well_placed(result.placed, clusters, line_width, rules)
   claim has_no_needless_space(result.placed, clusters, rules)
   claim every i, width in result.widths {

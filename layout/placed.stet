@@ -82,10 +82,11 @@ fn place_glyphs(glyphs: [Glyph], span: Span, box_x: Int) -> List<PlacedGlyph> {
 // How much of the spare room comes before a glyph. This rounds the total and not each space, so
 // that errors don't build up.
 fn space_before(index: Int, count: Int, spare: Int) -> Int {
-  proved require 0 <= index < count
+  proved require 0 <= index < count, spare >= 0
   claim result == share(index, count, spare)
 
-  if index == 0 { 0 } else { spare * index / (count - 1) }
+  if index == 0 { return 0 }
+  spare.mul_div(index, count - 1, :floor) else never
 }
 
 spec fn share(index: Int, count: Int, spare: Int) -> Int {

@@ -284,9 +284,10 @@ pub spec fn loose_width(clusters: [Cluster], gap: Int) -> Int {
   clusters.sum(cluster => max(solid_width(cluster.base), solid_width(cluster.reading)) + gap) - gap
 }
 
-// No line that's narrower than this could hold all of these clusters.
+// A line of this width could hold all of these clusters, and no narrower one could.
 pub spec fn needs_width(clusters: [Cluster], width: Int, rules: Rules) -> Bool {
-  every narrower in 0..width { not can_fit(clusters, clusters.size, narrower, rules) }
+  can_fit(clusters, clusters.size, width, rules)
+    and every narrower in 0..width { not can_fit(clusters, clusters.size, narrower, rules) }
 }
 
 // The loose width doesn't depend on the rules of placement, so it would still protect text that
@@ -301,5 +302,6 @@ pub spec fn is_rightly_refused(
   must_stay_together(clusters, start, end, rules)
     and not can_fit(clusters[start..], end - start, line_width, rules)
     and needs_width(clusters[start..end], width, rules)
+    and width > line_width
     and loose_width(clusters[start..end], rules.reading_gap) > line_width
 }

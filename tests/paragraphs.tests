@@ -138,6 +138,13 @@ test "the largest lengths don't overflow" {
   ) fails TooWide { start: 0, end: 1, width: 0x2_ffff_fffd }
 }
 
+// Its spare room, times the index of a glyph, is too large for an Int.
+test "an enormous word under a spread reading is refused with its exact width" {
+  wide = List.filled(50_000, Glyph { text: "大", width: ruby.max_length })
+  clusters = ruby.whole_word(wide, small("お".repeat(50_000)), :spread)
+  expect wrap(clusters, 100) fails TooWide { start: 0, end: 1, width: 50_000 * ruby.max_length }
+}
+
 // A layout that looked at the rest of the paragraph for each line would run out of time here.
 test "a paragraph as long as a novel is set, or refused, in full" {
   stops = plain("。".repeat(300_000))
