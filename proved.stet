@@ -5,10 +5,11 @@ import ./layout/fitting { is_legal, tail_fits }
 import ./layout/line { Line }
 import ./layout/placed { PlacedCluster, PlacedGlyph }
 import ./layout/promises {
-  bases_of, can_fit, covers, end_of, is_before, is_break, is_rightly_refused, is_row_of, is_tier_at,
-  is_well_placed, readings_of, room_before, solid_width,
+  bases_of, can_fit, covers, end_of, glyph_count, is_before, is_break, is_rightly_refused,
+  is_row_of, is_tier_at, is_well_placed, readings_of, room_before, solid_width,
 }
-import ./layout/text { Cluster, Glyph, Rules }
+import ./layout/text { Cluster, Glyph, Length, Rules }
+import ./ruby
 
 // Whoever draws a line's two tiers draws all of its text, in order, with no glyph on top of
 // another and no reading outside the line.
@@ -64,6 +65,15 @@ pub proof fn refusal_is_unavoidable(
   if is_legal(line, clusters, line_width, rules) {
     tail_fits(line, clusters, problem.start, problem.end, line_width, rules)
   }
+}
+
+// The other claims would all hold of a layout that crashed. Only a paragraph with more glyphs than
+// this can be too long for an Int.
+pub fn layout_never_panics(clusters: [Cluster], line_width: Length, rules: Rules) {
+  proved require glyph_count(clusters) <= 2_000_000_000
+  claim never panics
+
+  _ = ruby.lay_out(clusters, line_width, rules)
 }
 
 // The index of the line that holds a cluster, searching from the line at `from`.

@@ -1,15 +1,16 @@
 // Sets clusters on one line.
 
+import ./bounds { part_has_no_more_glyphs, width_is_limited }
 import ./breaking { TooWide, earliest_end, line_end }
 import ./earliest { new_pen_wastes_nothing, step_wastes_nothing, wastes_nothing, width_is_least }
 import ./pen { Pen, bare_base_is_solid }
 import ./placed { PlacedCluster, PlacedGlyph, place_cluster }
 import ./promises {
-  bases_of, can_fit, has_no_needless_space, is_exact_width, is_full, is_inside, is_rightly_refused,
-  is_well_placed, loose_width, may_be_line, needs_width, readings_of,
+  bases_of, can_fit, glyph_count, has_no_needless_space, is_exact_width, is_full, is_inside,
+  is_rightly_refused, is_well_placed, loose_width, may_be_line, needs_width, readings_of,
 }
 import ./shape { shape_of }
-import ./text { Cluster, Length, Rules }
+import ./text { Cluster, Length, Rules, max_length }
 
 pub data Line {
   start: Size,  // The index of the line's first cluster in its paragraph.
@@ -54,9 +55,11 @@ pub fn set_line(clusters: [Cluster], start: Size, line_width: Length, rules: Rul
 
   claim if fails TooWide(problem) { is_rightly_refused(clusters, problem, line_width, rules) }
 
+  proof part_has_no_more_glyphs(clusters, start, clusters.size)
   var draft = fill(clusters[start..], line_width, rules)
   end = line_end(clusters, start, start + draft.placed.size, rules) else {
     run_end = earliest_end(clusters, start, rules)
+    proof part_has_no_more_glyphs(clusters, start, run_end)
     fail TooWide { start, end: run_end, width: natural_width(clusters[start..run_end], rules) }
   }
 
@@ -120,6 +123,15 @@ fn fill(clusters: [Cluster], line_width: Int, rules: Rules) -> Draft {
     invariant max(pen.base_end, pen.next_reading)
       <= loose_width(clusters[..at], rules.reading_gap) + rules.reading_gap
 
+    // This is why positions don't overflow.
+    invariant max(pen.base_end, pen.next_reading) <= glyph_count(clusters[..at]) * max_length
+
+    proof part_has_no_more_glyphs(clusters, 0, at + 1)
+    proof part_has_no_more_glyphs(clusters, 0, at)
+    prove glyph_count(clusters[..at]) + cluster.base.size + cluster.reading.size
+      <= glyph_count(clusters)
+    proof width_is_limited(cluster.base)
+    proof width_is_limited(cluster.reading)
     shape = shape_of(cluster, rules)
     spec before = pen
     x = pen.advance(cluster, shape, rules)

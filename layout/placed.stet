@@ -70,6 +70,7 @@ fn place_glyphs(glyphs: [Glyph], span: Span, box_x: Int) -> List<PlacedGlyph> {
     invariant is_row_of(placed, glyphs[..at])
     invariant shares_room(placed, glyphs, span, box_x)
 
+    prove solid_width(glyphs[..at + 1]) <= solid_width(glyphs)
     proof shares_grow(at, glyphs.size, spare)
     x = solid_x + space_before(at, glyphs.size, spare)
     placed.push(PlacedGlyph { text: glyph.text, x, width: glyph.width })

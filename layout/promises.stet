@@ -10,6 +10,10 @@ pub spec fn end_of(glyph: PlacedGlyph) -> Int { glyph.x + glyph.width }
 
 pub spec fn solid_width(glyphs: [Glyph]) -> Int { glyphs.sum(glyph => glyph.width) }
 
+pub spec fn glyph_count(clusters: [Cluster]) -> Int {
+  clusters.sum(cluster => cluster.base.size + cluster.reading.size)
+}
+
 // The placed glyphs are the given ones, in order, and none overlaps another.
 pub spec fn is_row_of(placed: [PlacedGlyph], given: [Glyph]) -> Bool {
   placed.size == given.size

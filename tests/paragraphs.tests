@@ -138,6 +138,14 @@ test "the largest lengths don't overflow" {
   ) fails TooWide { start: 0, end: 1, width: 0x2_ffff_fffd }
 }
 
+test "characters may hang at positions beyond the largest length" {
+  most = ruby.max_length
+  comma = Glyph { text: "、", width: most, class: class_of('、') }
+  lines = ruby.lay_out(ruby.plain([Glyph { text: "大", width: most }, comma, comma]), most)
+  expect lines.map(line => line.width) == [most]
+  expect lines[0].base_tier().map(glyph => glyph.x) == [0, most, 2 * most]
+}
+
 // Its spare room, times the index of a glyph, is too large for an Int.
 test "an enormous word under a spread reading is refused with its exact width" {
   wide = List.filled(50_000, Glyph { text: "大", width: ruby.max_length })
