@@ -83,6 +83,7 @@ pub fn lay_out(clusters: [Cluster], line_width: Length, rules: Rules = Rules {})
 
   var lines = List<Line>(), start: Size = 0
   while start < clusters.size {
+    // A refusal starts where its line would, so it names the first text that doesn't fit.
     invariant all_fit_before(clusters, start, line_width, rules)
 
     line = setting.set_line(clusters, start, line_width, rules)

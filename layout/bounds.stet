@@ -8,6 +8,13 @@ pub proof fn part_has_no_more_glyphs(clusters: [Cluster], start: Int, end: Int) 
   claim 0 <= glyph_count(clusters[start..end]) <= glyph_count(clusters)
 }
 
-pub proof fn width_is_limited(glyphs: [Glyph]) {
-  claim 0 <= solid_width(glyphs) <= glyphs.size * max_length
+pub proof fn cluster_is_limited(clusters: [Cluster], at: Int) {
+  require 0 <= at < clusters.size
+
+  spec cluster = clusters[at]
+  spec before = glyph_count(clusters[..at])
+
+  claim 0 <= before and before + cluster.base.size + cluster.reading.size <= glyph_count(clusters)
+  claim 0 <= solid_width(cluster.base) <= cluster.base.size * max_length
+  claim 0 <= solid_width(cluster.reading) <= cluster.reading.size * max_length
 }

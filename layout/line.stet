@@ -1,6 +1,6 @@
 // Sets clusters on one line.
 
-import ./bounds { part_has_no_more_glyphs, width_is_limited }
+import ./bounds { cluster_is_limited, part_has_no_more_glyphs }
 import ./breaking { TooWide, earliest_end, line_end }
 import ./earliest { new_pen_wastes_nothing, step_wastes_nothing, wastes_nothing, width_is_least }
 import ./pen { Pen, bare_base_is_solid }
@@ -55,10 +55,13 @@ pub fn set_line(clusters: [Cluster], start: Size, line_width: Length, rules: Rul
 
   claim if fails TooWide(problem) { is_rightly_refused(clusters, problem, line_width, rules) }
 
+  // If the paragraph is too short to overflow, so is the rest of it.
   proof part_has_no_more_glyphs(clusters, start, clusters.size)
   var draft = fill(clusters[start..], line_width, rules)
   end = line_end(clusters, start, start + draft.placed.size, rules) else {
     run_end = earliest_end(clusters, start, rules)
+
+    // And so is the text that's refused.
     proof part_has_no_more_glyphs(clusters, start, run_end)
     fail TooWide { start, end: run_end, width: natural_width(clusters[start..run_end], rules) }
   }
@@ -123,15 +126,10 @@ fn fill(clusters: [Cluster], line_width: Int, rules: Rules) -> Draft {
     invariant max(pen.base_end, pen.next_reading)
       <= loose_width(clusters[..at], rules.reading_gap) + rules.reading_gap
 
-    // This is why positions don't overflow.
+    // No glyph moves the pen by more than the largest length, which keeps it from overflowing.
     invariant max(pen.base_end, pen.next_reading) <= glyph_count(clusters[..at]) * max_length
 
-    proof part_has_no_more_glyphs(clusters, 0, at + 1)
-    proof part_has_no_more_glyphs(clusters, 0, at)
-    prove glyph_count(clusters[..at]) + cluster.base.size + cluster.reading.size
-      <= glyph_count(clusters)
-    proof width_is_limited(cluster.base)
-    proof width_is_limited(cluster.reading)
+    proof cluster_is_limited(clusters, at)
     shape = shape_of(cluster, rules)
     spec before = pen
     x = pen.advance(cluster, shape, rules)

@@ -70,8 +70,8 @@ fn place_glyphs(glyphs: [Glyph], span: Span, box_x: Int) -> List<PlacedGlyph> {
     invariant is_row_of(placed, glyphs[..at])
     invariant shares_room(placed, glyphs, span, box_x)
 
+    // If the whole tier's width doesn't overflow, nor does the part that's been placed.
     prove solid_width(glyphs[..at + 1]) <= solid_width(glyphs)
-    proof shares_grow(at, glyphs.size, spare)
     x = solid_x + space_before(at, glyphs.size, spare)
     placed.push(PlacedGlyph { text: glyph.text, x, width: glyph.width })
     solid_x += glyph.width
@@ -92,12 +92,6 @@ fn space_before(index: Int, count: Int, spare: Int) -> Int {
 
 spec fn share(index: Int, count: Int, spare: Int) -> Int {
   if count > 1 { spare * index / (count - 1) } else { 0 }
-}
-
-proof fn shares_grow(index: Int, count: Int, spare: Int) {
-  require 0 <= index < count, spare >= 0
-  claim share(index, count, spare) >= 0
-  claim if index > 0 { share(index - 1, count, spare) <= share(index, count, spare) }
 }
 
 proof fn shares_align(
