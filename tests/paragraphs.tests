@@ -162,3 +162,15 @@ test "a paragraph as long as a novel is set, or refused, in full" {
   lines = ruby.lay_out(stops, 60, Rules { may_force_breaks: true })
   expect lines.size == 100_000 and lines.all(line => line.width == 60)
 }
+
+// The line's width doesn't limit how much of this text it holds, so a layout that went back over it
+// for each glyph would run out of time.
+test "a long run that takes no room is set in full" {
+  commas = plain("あい" + "、".repeat(300_000) + "」")
+  lines = ruby.lay_out(commas, 40, Rules { may_force_breaks: true })
+  expect lines.map(line => (line.end(), line.width)) == [(1, 20), (300_002, 20), (300_003, 20)]
+
+  marks = List.filled(300_000, Glyph { text: "゛", width: 0 })
+  marked = ruby.lay_out(ruby.whole_word(base("字") + marks, marks, :spread), 20)
+  expect marked.map(line => (line.reading_tier().size, line.width)) == [(300_000, 20)]
+}
