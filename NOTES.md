@@ -4,6 +4,9 @@
 - **What if text can't be broken to fit a line,** as when a whole-word reading is wider than the line? Any layout would break one of the rules below, so the call fails, and says which text is at fault.
 - **Do "positions for both tiers" include heights?** The user only gives widths, so a position is a distance along the line. The user chooses the two baselines, and the same positions serve for vertical text.
 - **May a reading lean over a neighbor that has a reading of its own?** It may, if that neighbor's class allows it and the two readings stay apart.
+- **May a long reading move off center to save room?** It never does. So 京 under きょう, before a っ that it may lean over and that can't begin a line, needs 2¼ characters and is refused on a line of 2, though it would fit if it started flush with its base.
+- **Should there be a limit on how much hangs?** There's none, which suits spaces, but a row of commas runs as far past the line's end as it's long. The alternative is to let only one hang, unless they're spaces.
+- **Should the rules for breaks look past a space?** Only the two characters beside a break decide it. So an opening bracket can be the last visible thing on a line if a space follows it, and a paragraph's leading space gets a line to itself if the next word doesn't fit after it.
 
 ## Rules that always hold
 1. No character is lost, repeated or moved out of order, and no two base characters overlap.

@@ -49,7 +49,7 @@ Lengths are whole numbers from 0 to 2^32 - 1, in a unit that you choose, such as
 | `reading_gap` | 0 | The least space between two readings |
 | `may_force_breaks` | false | Whether to break between clusters anyway, where the classes leave no way to end a line |
 
-A `Line` has its `width`, and its placed `clusters`, which are the paragraph's `start..end()`. If text that can't be split is wider than a line, `lay_out` fails with `TooWide`, which names those clusters and the width that they need.
+A `Line` has its `width`, and its placed `clusters`, which are the paragraph's `start..end()`. If text that can't be split is wider than a line, `lay_out` fails with `TooWide`, which names the first such clusters and the width that they need. Later text may need more. That width can be too large for a length, so test it with `Length.of` before you try again with it.
 
 demo/main.stet prints an SVG of Japanese, Chinese and Spanish: `stet run demo/main.stet > ruby.svg`. bench/main.stet times paragraphs of a million clusters, which take under a second each.
 
@@ -73,12 +73,14 @@ The rest compare the result with every other way to place the glyphs that keeps 
 - No needless space is added, since no cluster could start any earlier on its line.
 - Each line is full, since it couldn't have reached any later break that the classes allow.
 - A break is forced only if no legal one could have fitted on that line, earlier or later, and it comes after the last cluster that could fit.
-- A paragraph is refused only if it couldn't be set at all, whether by leaning, by hanging or by ending its lines elsewhere. The clusters that `TooWide` names can't be split and don't fit the line, or any line that's narrower than its `width`.
+- A paragraph is refused only if it couldn't be set at all, whether by leaning, by hanging or by ending its lines elsewhere.
+- `TooWide` names all of the first run of clusters that can't be split and doesn't fit. Its `width` is more than the line's, and is the least that could hold them.
 
-`lay_out` always ends.
+`lay_out` always ends, and it never panics on a paragraph of up to two billion glyphs, whatever their lengths.
 
 ## What's only tested, or checked at run time
-- That the `width` in `TooWide` is enough for its clusters is only tested, and so is that they're the first in the paragraph that don't fit. Those tests compare whole layouts and refusals with a slow model, on paragraphs of up to 120 clusters, with lines of 15 to 50 and more, long words, and long runs with no break.
-- Speed isn't proved. A test lays out 300,000 clusters within the tests' time limit.
+- The example above, the defaults in the two tables, and the wording of `TooWide`'s message are only tested.
+- As a check on the claims themselves, tests compare whole layouts and refusals with a slow model, on paragraphs of up to 120 clusters, with lines of 15 to 50 and more, long words, and long runs with no break.
+- Speed and memory aren't proved. Tests lay out 300,000 glyphs within their time limit, as short lines, as one line, as one word and as a run that hangs.
 - A length that's out of range, an empty base, or the wrong number of readings for `per_character` is the caller's mistake. It's checked at run time and panics, and a test makes each mistake. `Length.of(n)` tests a number from outside.
-- Arithmetic is checked for overflow as it runs. It would take about two billion glyphs to cause one, and the proofs say nothing of such a call.
+- Beyond two billion glyphs, a position could overflow. That's checked at run time, and panics.
