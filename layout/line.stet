@@ -85,8 +85,9 @@ const endless = Int.max_value()
 type Draft { placed: List<PlacedCluster>, widths: List<Int> }
 
 // Each line is measured afresh, since a reading that could lean back in the middle of a line needs
-// room of its own at the start of one.
-fn fill(clusters: [Cluster], line_width: Int, rules: Rules) -> Draft {
+// room of its own at the start of one. `least_gaps` has the least space before each cluster's base,
+// and clusters past the end of it need none.
+fn fill(clusters: [Cluster], line_width: Int, rules: Rules, least_gaps: [Length] = []) -> Draft {
   require line_width >= 0
   claim result.widths.size == result.placed.size
   claim if line_width == endless { result.placed.size == clusters.size }
@@ -132,7 +133,7 @@ fn fill(clusters: [Cluster], line_width: Int, rules: Rules) -> Draft {
     proof cluster_is_limited(clusters, at)
     shape = shape_of(cluster, rules)
     spec before = pen
-    x = pen.advance(cluster, shape, rules)
+    x = pen.advance(cluster, shape, least_gaps.get(at) else 0, rules)
     proof step_wastes_nothing(before, pen, clusters, at, shape, x, rules)
     proof width_is_least(pen, clusters, at + 1, line_width, rules)
     if pen.width > line_width { break }

@@ -65,3 +65,23 @@ test "a cluster's own alignment overrides the rules" {
   line = set_line(clusters, 0, 80, Rules { alignment: :spread })
   expect line.reading_tier().map(glyph => glyph.x) == [5, 25, 50, 60]
 }
+
+fn base_starts(clusters: [Cluster], least_gaps: [Length]) -> List<Int> {
+  fill(clusters, 1000, Rules {}, least_gaps).placed.map(cluster => cluster.base[0].x)
+}
+
+test "a least gap keeps two bases apart" {
+  expect base_starts([kanji(0), kanji(2), kanji(0), kanji(0)], [0, 3, 7]) == [0, 23, 50, 70]
+}
+
+test "space that a long reading needs counts toward a least gap" {
+  clusters = [kanji(0), kanji(4), kanji(0)]
+  expect base_starts(clusters, [0, 9, 10]) == [0, 30, 60]
+  expect base_starts(clusters, [0, 11, 12]) == [0, 31, 63]
+}
+
+test "a least gap can give a later reading the room that it needs" {
+  clusters = [kanji(5), kana(20, 20), kanji(5)]
+  expect base_starts(clusters, [0, 6, 0]) == [15, 41, 65]
+  expect base_starts(clusters, [0, 6, 6]) == [15, 41, 67]
+}

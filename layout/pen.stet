@@ -8,7 +8,7 @@ import ./promises {
   end_allowance, end_of, is_aligned, is_inside, is_whole, solid_width, start_allowance, start_of,
 }
 import ./shape { Shape }
-import ./text { Cluster, Glyph, Rules, total_width }
+import ./text { Cluster, Glyph, Length, Rules, total_width }
 
 // All that the rest of a line needs to know about the clusters that are on it so far.
 pub data Pen {
@@ -18,11 +18,18 @@ pub data Pen {
   width: Int = 0,         // The room that the line needs if it ends here.
 }
 
-// Moves past one more cluster, and returns where its box starts.
-pub fn Pen.advance(edit self, cluster: Cluster, shape: Shape, rules: Rules) -> Int {
+// Moves past one more cluster, whose base is at least `least_gap` after the one before it, and
+// returns where its box starts.
+pub fn Pen.advance(
+  edit self,
+  cluster: Cluster,
+  shape: Shape,
+  least_gap: Length,
+  rules: Rules,
+) -> Int {
   claim @is_just_past(old self, cluster, shape, result, rules)
 
-  x = @earliest_start(cluster, shape)
+  x = @earliest_start(cluster, shape, least_gap)
   last = cluster.last()
   @base_end = x + shape.base.end
   @next_reading = max(@next_reading, @base_end - min(last.class.overhang_end, last.width))
@@ -37,9 +44,10 @@ pub fn Pen.advance(edit self, cluster: Cluster, shape: Shape, rules: Rules) -> I
   x
 }
 
-fn Pen.earliest_start(self, cluster: Cluster, shape: Shape) -> Int {
+fn Pen.earliest_start(self, cluster: Cluster, shape: Shape, least_gap: Length) -> Int {
   first = cluster.first()
-  next_base = max(@base_end, @reading_end - min(first.class.overhang_start, first.width))
+  next_base =
+    max(@base_end + least_gap, @reading_end - min(first.class.overhang_start, first.width))
   x = next_base - shape.base.start
   if cluster.has_reading() { max(x, @next_reading - shape.reading.start) } else { x }
 }
