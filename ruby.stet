@@ -4,6 +4,7 @@ pub module
 
 import ./layout/breaking
 import ./layout/fitting { all_of_a_line_fits }
+import ./layout/justify { justify }
 import ./layout/line as setting
 import ./layout/placed
 import ./layout/promises {
@@ -86,9 +87,14 @@ pub fn lay_out(clusters: [Cluster], line_width: Length, rules: Rules = Rules {})
     // A refusal starts where its line would, so it names the first text that doesn't fit.
     invariant all_fit_before(clusters, start, line_width, rules)
 
-    line = setting.set_line(clusters, start, line_width, rules)
+    var line = setting.set_line(clusters, start, line_width, rules)
     proof all_of_a_line_fits(line, clusters, line_width, rules)
-    start = line.end()
+    end = line.end()
+    if rules.is_justified and end < clusters.size {
+      line = justify(line, clusters[start..end], line_width, rules)
+    }
+
+    start = end
     lines.push(line)
   }
 
@@ -100,7 +106,8 @@ spec fn is_well_set(line: Line, clusters: [Cluster], line_width: Int, rules: Rul
     and is_well_placed(line.clusters, clusters[line.start..], line_width, rules)
     and is_exact_width(line.clusters, clusters[line.start..], line.width)
     and line.width <= line_width
-    and has_no_needless_space(line.clusters, clusters[line.start..], rules)
+    and (line.spacing is not none
+      or has_no_needless_space(line.clusters, clusters[line.start..], rules))
     and may_be_line(clusters, line.start, line.start + line.clusters.size, rules)
     and is_full(clusters, line.start, line.start + line.clusters.size, line_width, rules)
 }

@@ -16,6 +16,10 @@ pub data Line {
   start: Size,  // The index of the line's first cluster in its paragraph.
   clusters: List<PlacedCluster>,
   width: Int,  // How far the longer tier reaches, without any characters at its end that may hang.
+
+  // The largest least size that justifying gave a gap, or 0 if the line was already flush. It's
+  // none if the line isn't justified.
+  spacing: Length? = none,
 }
 
 // The index after the line's last cluster.
@@ -79,15 +83,20 @@ fn natural_width(clusters: [Cluster], rules: Rules) -> Int {
 }
 
 // The width of a line that has room for anything.
-const endless = Int.max_value()
+pub const endless = Int.max_value()
 
 // As many clusters as fit on a line, and how wide the line is if it ends after each of them.
-type Draft { placed: List<PlacedCluster>, widths: List<Int> }
+pub data Draft { placed: List<PlacedCluster>, widths: List<Int> }
 
 // Each line is measured afresh, since a reading that could lean back in the middle of a line needs
 // room of its own at the start of one. `least_gaps` has the least space before each cluster's base,
 // and clusters past the end of it need none.
-fn fill(clusters: [Cluster], line_width: Int, rules: Rules, least_gaps: [Length] = []) -> Draft {
+pub fn fill(
+  clusters: [Cluster],
+  line_width: Int,
+  rules: Rules,
+  least_gaps: [Length] = [],
+) -> Draft {
   require line_width >= 0
   claim result.widths.size == result.placed.size
   claim if line_width == endless { result.placed.size == clusters.size }

@@ -51,6 +51,10 @@ pub data Rules {
   // If the classes leave no way to end a line, this ends it after the last cluster that fits, where
   // the layout would otherwise fail. It never splits a cluster.
   may_force_breaks: Bool = false,
+
+  // Whether to widen the gaps in every line but the last, so that it ends exactly at the line
+  // width.
+  is_justified: Bool = false,
 }
 
 pub fn total_width(glyphs: [Glyph]) -> Int { glyphs.sum(glyph => glyph.width) }

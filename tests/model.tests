@@ -1,5 +1,6 @@
 // Compares the package with a slow model. The model slides each cluster along the line, a unit at a
-// time, until no pair of glyphs breaks a rule, and it tries every place where a line could end.
+// time, until no pair of glyphs breaks a rule, and it tries every place where a line could end. To
+// justify a line, it raises one gap by one unit at a time.
 
 import random
 import ruby { Alignment, Class, Cluster, Glyph, Line, PlacedCluster, PlacedGlyph, Rules, TooWide }
@@ -133,6 +134,60 @@ fn model_width(clusters: [Cluster], placed: [PlacedCluster]) -> Int {
   width
 }
 
+// For each base character on an unjustified line, in order, whether it counts toward being flush.
+fn model_counted(clusters: [Cluster]) -> List<Bool> {
+  needs_room = clusters.flat_map(
+    cluster => cluster.base.map(glyph => cluster.reading.size > 0 or not glyph.class.may_hang)
+  )
+
+  List.filled_by(needs_room.size, at => needs_room[at..].has(true))
+}
+
+fn model_reach(line: Line, counts: [Bool]) -> Int {
+  var reach = 0
+  for glyph in line.reading_tier() { reach = max(reach, glyph.x + glyph.width) }
+  for at, glyph in line.base_tier() {
+    if counts[at] { reach = max(reach, glyph.x + glyph.width) }
+  }
+
+  reach
+}
+
+fn gap_before(placed: [PlacedCluster], at: Int) -> Int {
+  before = placed[at - 1].base
+  -overlap(before[before.size - 1], placed[at].base[0])
+}
+
+fn model_justified(unjustified: Line, clusters: [Cluster], line_width: Int, rules: Rules) -> Line {
+  counts = model_counted(clusters)
+  var open = List<Int>()
+  for at in 1..clusters.size {
+    if counts[clusters[..at].sum(cluster => cluster.base.size)] { open.push(at) }
+  }
+
+  var line = copy unjustified, least = List.filled(clusters.size, 0), turn = 0
+  while model_reach(line, counts) != line_width {
+    if open.is_empty() { return unjustified }
+    raised = open[turn % open.size]
+    least[raised] += 1
+    turn += 1
+
+    // A larger least size only rules places out, so each cluster slides on from where it was.
+    var has_moved = false
+    for at in raised..clusters.size {
+      while gap_before(line.clusters, at) < least[at]
+          or (has_moved and not is_allowed(clusters, line.clusters[..at + 1], rules)) {
+        for edit glyph in line.clusters[at].base { glyph.x += 1 }
+        for edit glyph in line.clusters[at].reading { glyph.x += 1 }
+        has_moved = true
+      }
+    }
+  }
+
+  spacing = least.max() else 0
+  Line { ..line, width: model_width(clusters, line.clusters), spacing }
+}
+
 fn model_layout(clusters: [Cluster], line_width: Int, rules: Rules) -> List<Line> {
   var lines = List<Line>(), start = 0
   while start < clusters.size {
@@ -150,7 +205,12 @@ fn model_layout(clusters: [Cluster], line_width: Int, rules: Rules) -> List<Line
     best = candidates.last_where(end => widths[end - start] <= line_width)
       else fail TooWide { start, end: candidates[0], width: widths[candidates[0] - start] }
 
-    lines.push(Line { start, clusters: row[..best - start], width: widths[best - start] })
+    var line = Line { start, clusters: row[..best - start], width: widths[best - start] }
+    if rules.is_justified and best < clusters.size {
+      line = model_justified(line, clusters[start..best], line_width, rules)
+    }
+
+    lines.push(line)
     start = best
   }
 
@@ -256,4 +316,31 @@ test "long runs with no break, as in a URL, agree with the model" {
   }
 
   expect forced > 15 and refused > 15
+}
+
+test "crowded paragraphs are justified as the model says" {
+  var rng = random.new(1927), spacings = List<ruby.Length?>()
+  for _ in 0..1000 {
+    samples = List.filled_by(8, _ => random_sample(edit rng))
+    rules = Rules { ..random_rules(edit rng), is_justified: true }
+    lines = compare(samples, rng.below(121), rules) else continue
+    spacings += lines[..lines.size - 1].map(line => line.spacing)
+  }
+
+  // Lines that are left short, are already flush and are widened all have to be common.
+  expect spacings.count(spacing => spacing is none) > 100
+  expect spacings.count(spacing => spacing == 0) > 20
+  expect spacings.count(spacing => spacing is some(size) and size > 0) > 400
+}
+
+test "lines of a real length are justified as the model says" {
+  var rng = random.new(1892), widened = 0
+  for _ in 0..20 {
+    samples = long_paragraph(edit rng)
+    rules = Rules { ..random_rules(edit rng), is_justified: true }
+    lines = compare(samples, 250 + rng.below(500), rules) else continue
+    widened += lines.count(line => line.clusters.size >= 15 and (line.spacing else 0) > 0)
+  }
+
+  expect widened > 30
 }

@@ -33,6 +33,7 @@ test "a character permits no overhang, and doesn't hang, unless its class says s
   }
 }
 
-test "the default rules center readings, let them touch, and force no breaks" {
-  expect Rules {} == Rules { alignment: :center, reading_gap: 0, may_force_breaks: false }
+test "the default rules center readings, let them touch, force no breaks and don't justify" {
+  expect Rules {}
+    == Rules { alignment: :center, reading_gap: 0, may_force_breaks: false, is_justified: false }
 }

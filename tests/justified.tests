@@ -1,0 +1,93 @@
+// Justifies short paragraphs whose answers were worked out by hand.
+
+import ruby { Class, Cluster, Glyph, Length, Line, Rules }
+
+table class_of(character: Char) -> Class {
+  'の' => Class { overhang_start: 10, overhang_end: 10 }
+  '。' => Class { may_begin_line: false }
+  ' '  => Class { may_begin_line: false, may_hang: true }
+  else => Class {}
+}
+
+fn base(text: Str) -> List<Glyph> {
+  text.char_list().map(c => Glyph { text: "{c}", width: 20, class: class_of(c) })
+}
+
+fn plain(text: Str) -> List<Cluster> { ruby.plain(base(text)) }
+
+fn word(text: Str, reading: Str) -> List<Cluster> {
+  ruby.whole_word(base(text), reading.char_list().map(c => Glyph { text: "{c}", width: 10 }))
+}
+
+// Justifies a paragraph of two lines, and returns the first. The last has to be left alone.
+fn first_line(clusters: [Cluster], line_width: Length, rules: Rules = Rules {}) -> Line {
+  lines = ruby.lay_out(clusters, line_width, Rules { ..rules, is_justified: true })
+  unjustified = ruby.lay_out(clusters, line_width, rules)
+  expect lines.size == 2 and lines[1] == unjustified[1]
+  expect unjustified.all(line => line.spacing is none)
+  lines[0]
+}
+
+// Where each base character starts, and the line's width and spacing.
+fn bases(line: Line) -> (List<Int>, Int, Length?) {
+  (line.base_tier().map(glyph => glyph.x), line.width, line.spacing)
+}
+
+fn readings(line: Line) -> List<Int> { line.reading_tier().map(glyph => glyph.x) }
+
+test "gaps widen in turn from the line's start" {
+  expect bases(first_line(plain("山川草木花"), 85)) == ([0, 22, 44, 65], 85, 2)
+}
+
+test "a hole that a reading made only grows once the other gaps have caught up" {
+  clusters = word("東", "とう") + word("京", "きょう") + plain("の空山")
+  narrow = first_line(clusters, 91)
+  expect bases(narrow) == ([0, 25, 48, 71], 91, 3) and readings(narrow) == [0, 10, 20, 30, 40]
+
+  wide = first_line(clusters, 104)
+  expect bases(wide) == ([0, 28, 56, 84], 104, 8) and readings(wide) == [0, 10, 23, 33, 43]
+}
+
+test "readings lean into gaps that have widened" {
+  line = first_line(word("桜", "さくら") + plain("の") + word("漆", "うるし") + plain("山川"), 99)
+  expect bases(line) == ([5, 30, 54, 79], 99, 5) and readings(line) == [0, 10, 20, 49, 59, 69]
+}
+
+test "a long reading at the line's end is what's flush, and a word doesn't stretch" {
+  clusters = plain("山") + word("紫陽花", "あじさい") + word("桜", "さくら") + plain("川")
+  line = first_line(clusters, 125)
+  expect bases(line) == ([0, 30, 50, 70, 100], 125, 10)
+  expect readings(line) == [40, 50, 60, 70, 95, 105, 115]
+}
+
+test "a reading that leans over a hanging character is what's flush" {
+  space = Glyph { text: " ", width: 20, class: Class { ..class_of(' '), overhang_start: 20 } }
+  line = first_line(plain("山") + word("桜", "さくら") + ruby.plain([space]) + plain("川"), 60)
+  expect bases(line) == ([0, 35, 55], 60, 15) and readings(line) == [30, 40, 50]
+}
+
+test "a line that's already flush doesn't move, even if it has no gap" {
+  expect bases(first_line(plain("山") + word("桜", "さくら") + plain("川"), 50)) == ([0, 25], 50, 0)
+  expect bases(first_line(plain("山川"), 20)) == ([0], 20, 0)
+}
+
+test "a short line with no gap is left as it is" {
+  expect bases(first_line(word("山川", "") + plain("草"), 50)) == ([0, 20], 40, none)
+}
+
+test "a line that ends in a forced break is justified" {
+  line = first_line(plain("山。。"), 50, Rules { may_force_breaks: true })
+  expect bases(line) == ([0, 30], 50, 10)
+}
+
+test "spaces stretch between words, but hang at the line's end" {
+  expect bases(first_line(plain("山 川  草"), 65)) == ([0, 23, 45, 65, 85], 65, 3)
+  expect bases(first_line(plain("山") + word("川 ", "") + plain("草"), 65)) == ([0, 45, 65], 65, 25)
+}
+
+test "a line of spaces is short, unless its width is 0" {
+  expect bases(first_line(plain("  山"), 40)) == ([0, 20], 0, none)
+
+  mark = ruby.plain([Glyph { text: "゛", width: 0 }])
+  expect bases(first_line(plain("  ") + mark, 0)) == ([0, 20], 0, 0)
+}
