@@ -5,6 +5,7 @@
 
 import ./line { Line, endless, fill }
 import ./pen { Pen }
+import ./placed { PlacedCluster }
 import ./shape { Shape, shape_of }
 import ./text { Cluster, Length, Rules, total_width }
 
@@ -12,7 +13,7 @@ import ./text { Cluster, Length, Rules, total_width }
 pub fn justify(take line: Line, clusters: [Cluster], line_width: Length, rules: Rules) -> Line {
   require line.clusters.size == clusters.size > 0
 
-  least_gaps = flush_gaps(clusters, line_width, rules) else return line
+  least_gaps = flush_gaps(line.clusters, clusters, line_width, rules) else return line
   spacing = least_gaps.max() else 0
   draft = fill(clusters, endless, rules, least_gaps)
   Line {
@@ -24,8 +25,13 @@ pub fn justify(take line: Line, clusters: [Cluster], line_width: Length, rules: 
 }
 
 // Returns the least gaps that first make the line flush, or none if it's short and has no open gap.
-fn flush_gaps(clusters: [Cluster], line_width: Length, rules: Rules) -> List<Length>? {
-  extent = extent_of(clusters)
+fn flush_gaps(
+  placed: [PlacedCluster],
+  clusters: [Cluster],
+  line_width: Length,
+  rules: Rules,
+) -> List<Length>? {
+  extent = extent_of(placed, clusters, line_width)
   counted = clusters[..extent.count]
   shapes = counted.map(cluster => shape_of(cluster, rules))
   is_open = List.filled_by(counted.size, at => at > 0)
@@ -53,10 +59,12 @@ fn flush_gaps(clusters: [Cluster], line_width: Length, rules: Rules) -> List<Len
 // width at the end of the last one's base.
 type Extent { count: Size, hanging: Int }
 
-fn extent_of(clusters: [Cluster]) -> Extent {
+fn extent_of(placed: [PlacedCluster], clusters: [Cluster], line_width: Length) -> Extent {
   for at, cluster in reverse clusters {
     for index, glyph in reverse cluster.base {
-      if cluster.has_reading() or not glyph.class.may_hang {
+      can_hang = glyph.class.may_hang and not cluster.has_reading()
+      fits = placed[at].base[index].x <= line_width - glyph.width
+      if not can_hang or (glyph.class.hangs_only_when_it_must and fits) {
         return Extent { count: at + 1, hanging: total_width(cluster.base[index + 1..]) }
       }
     }

@@ -18,6 +18,10 @@ pub data Class {
   // Whether this character needs no room when it ends a line, like a space between words. It's
   // still placed, perhaps past the line's end. A character that has a reading never hangs.
   may_hang: Bool = false,
+
+  // Whether justifying keeps this character inside the line if it fits there, as with a comma. It
+  // only matters if the character may hang.
+  hangs_only_when_it_must: Bool = false,
 }
 
 // One character as a reader sees it, with any accents. Its text is only passed through, and its

@@ -2,10 +2,13 @@
 
 import ruby { Class, Cluster, Glyph, Length, Line, Rules }
 
+const comma = Class { may_begin_line: false, may_hang: true, hangs_only_when_it_must: true }
+
 table class_of(character: Char) -> Class {
   'の' => Class { overhang_start: 10, overhang_end: 10 }
   '。' => Class { may_begin_line: false }
   ' '  => Class { may_begin_line: false, may_hang: true }
+  '、' => comma
   else => Class {}
 }
 
@@ -14,6 +17,8 @@ fn base(text: Str) -> List<Glyph> {
 }
 
 fn plain(text: Str) -> List<Cluster> { ruby.plain(base(text)) }
+
+fn one(text: Str, class: Class) -> List<Cluster> { ruby.plain([Glyph { text, width: 20, class }]) }
 
 fn word(text: Str, reading: Str) -> List<Cluster> {
   ruby.whole_word(base(text), reading.char_list().map(c => Glyph { text: "{c}", width: 10 }))
@@ -61,8 +66,8 @@ test "a long reading at the line's end is what's flush, and a word doesn't stret
 }
 
 test "a reading that leans over a hanging character is what's flush" {
-  space = Glyph { text: " ", width: 20, class: Class { ..class_of(' '), overhang_start: 20 } }
-  line = first_line(plain("山") + word("桜", "さくら") + ruby.plain([space]) + plain("川"), 60)
+  space = one(" ", Class { ..class_of(' '), overhang_start: 20 })
+  line = first_line(plain("山") + word("桜", "さくら") + space + plain("川"), 60)
   expect bases(line) == ([0, 35, 55], 60, 15) and readings(line) == [30, 40, 50]
 }
 
@@ -90,4 +95,32 @@ test "a line of spaces is short, unless its width is 0" {
 
   mark = ruby.plain([Glyph { text: "゛", width: 0 }])
   expect bases(first_line(plain("  ") + mark, 0)) == ([0, 20], 0, 0)
+}
+
+test "a comma that fits is what's flush, though the line's width leaves it out" {
+  expect bases(first_line(plain("山川草、木"), 80)) == ([0, 20, 40, 60], 60, 0)
+  expect bases(first_line(plain("山川草、木"), 86)) == ([0, 22, 44, 66], 64, 2)
+}
+
+test "a comma hangs if any of it is outside the unjustified line" {
+  expect bases(first_line(plain("山川草、木"), 70)) == ([0, 25, 50, 70], 70, 5)
+  expect bases(first_line(plain("山川草、木"), 79)) == ([0, 30, 59, 79], 79, 10)
+}
+
+test "a comma that hangs freely is pushed out, though it would fit" {
+  clusters =
+    plain("山川草") + one("、", Class { ..comma, hangs_only_when_it_must: false }) + plain("木")
+  expect bases(first_line(clusters, 86)) == ([0, 33, 66, 86], 86, 13)
+}
+
+test "a comma that fits keeps all before it inside, and nothing after it" {
+  expect bases(first_line(plain("山 、 、木"), 66)) == ([0, 23, 46, 66, 86], 20, 3)
+  expect bases(first_line(plain("山") + word("川、、", "") + plain("木"), 66))
+    == ([0, 26, 46, 66], 46, 6)
+}
+
+test "a comma can't hang if it has a reading, or its class doesn't allow it" {
+  stop = each(word("、", "てん"), one("。", Class { ..comma, may_hang: false }))
+  expect bases(first_line(plain("山川") + stop, 50)) == ([0], 20, none)
+  expect bases(first_line(plain("山") + stop + plain("木"), 50)) == ([0, 30], 50, 10)
 }

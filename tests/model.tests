@@ -12,7 +12,13 @@ type LineWidth = Int where 0 <= it <= 120
 // Most characters allow a break, or few paragraphs could be set at all.
 type Kind = letter | ideograph | digit | opening | closing | space
 
-type Character { width: Small, overhang_start: Small, overhang_end: Small, kind: Kind }
+type Character {
+  width: Small,
+  overhang_start: Small,
+  overhang_end: Small,
+  kind: Kind,
+  hangs_only_when_it_must: Bool = false,
+}
 
 type Sample { base: List<Character>, reading: List<Small>, alignment: Alignment? }
   where base.size > 0
@@ -24,6 +30,7 @@ fn Character.glyph(self, text: Str) -> Glyph {
     may_begin_line: @kind is not :closing,
     may_end_line: @kind is not :opening,
     may_hang: @kind is :space,
+    hangs_only_when_it_must: @hangs_only_when_it_must,
   }
 
   Glyph { text, width: @width, class }
@@ -135,10 +142,15 @@ fn model_width(clusters: [Cluster], placed: [PlacedCluster]) -> Int {
 }
 
 // For each base character on an unjustified line, in order, whether it counts toward being flush.
-fn model_counted(clusters: [Cluster]) -> List<Bool> {
-  needs_room = clusters.flat_map(
-    cluster => cluster.base.map(glyph => cluster.reading.size > 0 or not glyph.class.may_hang)
-  )
+fn model_counted(line: Line, clusters: [Cluster], line_width: Int) -> List<Bool> {
+  var needs_room = List<Bool>()
+  for at, cluster in clusters {
+    for i, glyph in line.clusters[at].base {
+      class = cluster.base[i].class
+      is_kept_in = class.hangs_only_when_it_must and glyph.x + glyph.width <= line_width
+      needs_room.push(cluster.reading.size > 0 or not class.may_hang or is_kept_in)
+    }
+  }
 
   List.filled_by(needs_room.size, at => needs_room[at..].has(true))
 }
@@ -159,7 +171,7 @@ fn gap_before(placed: [PlacedCluster], at: Int) -> Int {
 }
 
 fn model_justified(unjustified: Line, clusters: [Cluster], line_width: Int, rules: Rules) -> Line {
-  counts = model_counted(clusters)
+  counts = model_counted(unjustified, clusters, line_width)
   var open = List<Int>()
   for at in 1..clusters.size {
     if counts[clusters[..at].sum(cluster => cluster.base.size)] { open.push(at) }
@@ -318,10 +330,23 @@ test "long runs with no break, as in a URL, agree with the model" {
   expect forced > 15 and refused > 15
 }
 
+// Lets more characters hang, and draws the parts of each class that only justifying reads.
+fn for_justifying(edit rng: random.Rng, take samples: List<Sample>) -> List<Sample> {
+  for edit sample in samples {
+    for edit character in sample.base {
+      if rng.below(4) == 0 { character.kind = :space }
+      character.hangs_only_when_it_must = rng.below(2) == 0
+    }
+  }
+
+  samples
+}
+
 test "crowded paragraphs are justified as the model says" {
   var rng = random.new(1927), spacings = List<ruby.Length?>()
   for _ in 0..1000 {
-    samples = List.filled_by(8, _ => random_sample(edit rng))
+    drawn = List.filled_by(8, _ => random_sample(edit rng))
+    samples = for_justifying(edit rng, drawn)
     rules = Rules { ..random_rules(edit rng), is_justified: true }
     lines = compare(samples, rng.below(121), rules) else continue
     spacings += lines[..lines.size - 1].map(line => line.spacing)
@@ -336,7 +361,8 @@ test "crowded paragraphs are justified as the model says" {
 test "lines of a real length are justified as the model says" {
   var rng = random.new(1892), widened = 0
   for _ in 0..20 {
-    samples = long_paragraph(edit rng)
+    drawn = long_paragraph(edit rng)
+    samples = for_justifying(edit rng, drawn)
     rules = Rules { ..random_rules(edit rng), is_justified: true }
     lines = compare(samples, 250 + rng.below(500), rules) else continue
     widened += lines.count(line => line.clusters.size >= 15 and (line.spacing else 0) > 0)

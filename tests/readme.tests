@@ -30,6 +30,7 @@ test "a character permits no overhang, and doesn't hang, unless its class says s
     may_begin_line: true,
     may_end_line: true,
     may_hang: false,
+    hangs_only_when_it_must: false,
   }
 }
 
