@@ -34,7 +34,7 @@ fn flush_gaps(
   extent = extent_of(placed, clusters, line_width)
   counted = clusters[..extent.count]
   shapes = counted.map(cluster => shape_of(cluster, rules))
-  is_open = List.filled_by(counted.size, at => at > 0)
+  is_open = List.filled_by(counted.size, at => at > 0 and may_stretch(counted[at - 1], counted[at]))
 
   // The raises add up to no more than the line's reach, so it can't take more than its width.
   var low: Length = 0, high: Length = if is_open.has(true) { line_width } else { 0 }
@@ -71,6 +71,10 @@ fn extent_of(placed: [PlacedCluster], clusters: [Cluster], line_width: Length) -
   }
 
   Extent { count: 0, hanging: 0 }
+}
+
+fn may_stretch(before: Cluster, after: Cluster) -> Bool {
+  before.last().class.may_stretch_after and after.first().class.may_stretch_before
 }
 
 // The least gap before each cluster, once the open ones have had this many raises between them.

@@ -22,6 +22,10 @@ pub data Class {
   // Whether justifying keeps this character inside the line if it fits there, as with a comma. It
   // only matters if the character may hang.
   hangs_only_when_it_must: Bool = false,
+
+  // Whether justifying may widen the gap between this character and the cluster on that side.
+  may_stretch_before: Bool = true,
+  may_stretch_after: Bool = true,
 }
 
 // One character as a reader sees it, with any accents. Its text is only passed through, and its

@@ -124,3 +124,28 @@ test "a comma can't hang if it has a reading, or its class doesn't allow it" {
   expect bases(first_line(plain("山川") + stop, 50)) == ([0], 20, none)
   expect bases(first_line(plain("山") + stop + plain("木"), 50)) == ([0, 30], 50, 10)
 }
+
+test "a class can forbid stretching before its character" {
+  clusters = plain("山川草") + one("、", Class { ..comma, may_stretch_before: false }) + plain("木")
+  expect bases(first_line(clusters, 86)) == ([0, 23, 46, 66], 66, 3)
+}
+
+test "a line is left short if a class forbids stretching its only gap" {
+  clusters =
+    one("山", Class { may_stretch_after: false }) + plain("川") + word("紫陽花", "あじさい")
+  expect bases(first_line(clusters, 70)) == ([0, 20], 40, none)
+}
+
+test "only the characters beside a gap can close it" {
+  first = Glyph { text: "「", width: 20, class: Class { may_stretch_after: false } }
+  last = Glyph { text: "」", width: 20, class: Class { may_stretch_before: false } }
+  clusters = plain("山") + ruby.whole_word([first, last], []) + plain("川草")
+  expect bases(first_line(clusters, 90)) == ([0, 25, 45, 70], 90, 5)
+}
+
+test "a closed gap shrinks once a reading no longer needs it" {
+  rigid = one("の", Class { overhang_start: 20, overhang_end: 20, may_stretch_after: false })
+  clusters = word("志", "こころざし") + rigid + word("志", "こころざし") + plain("山")
+  expect bases(first_line(clusters, 100)) == ([15, 35, 65], 100, 0)
+  expect bases(first_line(clusters, 101)) == ([15, 46, 66], 101, 11)
+}

@@ -18,6 +18,8 @@ type Character {
   overhang_end: Small,
   kind: Kind,
   hangs_only_when_it_must: Bool = false,
+  may_stretch_before: Bool = true,
+  may_stretch_after: Bool = true,
 }
 
 type Sample { base: List<Character>, reading: List<Small>, alignment: Alignment? }
@@ -31,6 +33,8 @@ fn Character.glyph(self, text: Str) -> Glyph {
     may_end_line: @kind is not :opening,
     may_hang: @kind is :space,
     hangs_only_when_it_must: @hangs_only_when_it_must,
+    may_stretch_before: @may_stretch_before,
+    may_stretch_after: @may_stretch_after,
   }
 
   Glyph { text, width: @width, class }
@@ -174,7 +178,10 @@ fn model_justified(unjustified: Line, clusters: [Cluster], line_width: Int, rule
   counts = model_counted(unjustified, clusters, line_width)
   var open = List<Int>()
   for at in 1..clusters.size {
-    if counts[clusters[..at].sum(cluster => cluster.base.size)] { open.push(at) }
+    before = clusters[at - 1].base
+    may_stretch = before[before.size - 1].class.may_stretch_after
+      and clusters[at].base[0].class.may_stretch_before
+    if may_stretch and counts[clusters[..at].sum(cluster => cluster.base.size)] { open.push(at) }
   }
 
   var line = copy unjustified, least = List.filled(clusters.size, 0), turn = 0
@@ -336,6 +343,8 @@ fn for_justifying(edit rng: random.Rng, take samples: List<Sample>) -> List<Samp
     for edit character in sample.base {
       if rng.below(4) == 0 { character.kind = :space }
       character.hangs_only_when_it_must = rng.below(2) == 0
+      character.may_stretch_before = rng.below(6) > 0
+      character.may_stretch_after = rng.below(6) > 0
     }
   }
 

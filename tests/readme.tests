@@ -22,7 +22,7 @@ test "the example gives the lines that are printed under it" {
   expect lines.map(line => show(line.base_tier())) == ["東0 京25 の45", "紫0 陽20 花40 。60"]
 }
 
-test "a character permits no overhang, and doesn't hang, unless its class says so" {
+test "a character permits stretching but no overhang, and doesn't hang, unless its class says otherwise" {
   expect Glyph { text: "字", width: 20 }.class == Class {}
   expect Class {} == Class {
     overhang_start: 0,
@@ -31,6 +31,8 @@ test "a character permits no overhang, and doesn't hang, unless its class says s
     may_end_line: true,
     may_hang: false,
     hangs_only_when_it_must: false,
+    may_stretch_before: true,
+    may_stretch_after: true,
   }
 }
 
