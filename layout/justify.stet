@@ -15,6 +15,8 @@ pub fn justify(take line: Line, clusters: [Cluster], line_width: Length, rules: 
 
   least_gaps = flush_gaps(line.clusters, clusters, line_width, rules) else return line
   spacing = least_gaps.max() else 0
+  if rules.max_spacing is some(limit) and spacing > limit { return line }
+
   draft = fill(clusters, endless, rules, least_gaps)
   Line {
     start: line.start,

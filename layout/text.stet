@@ -63,6 +63,7 @@ pub data Rules {
   // Whether to widen the gaps in every line but the last, so that it ends exactly at the line
   // width.
   is_justified: Bool = false,
+  max_spacing: Length? = none,  // A line that would need more spacing is left unjustified.
 }
 
 pub fn total_width(glyphs: [Glyph]) -> Int { glyphs.sum(glyph => glyph.width) }

@@ -149,3 +149,16 @@ test "a closed gap shrinks once a reading no longer needs it" {
   expect bases(first_line(clusters, 100)) == ([15, 35, 65], 100, 0)
   expect bases(first_line(clusters, 101)) == ([15, 46, 66], 101, 11)
 }
+
+test "a line that would pass the limit is left as it is" {
+  clusters = plain("山川") + word("紫陽花", "あじさい")
+  expect bases(first_line(clusters, 70, Rules { max_spacing: 30 })) == ([0, 50], 70, 30)
+  expect bases(first_line(clusters, 70, Rules { max_spacing: 29 })) == ([0, 20], 40, none)
+}
+
+test "the limit is on least sizes, and not on the holes that readings make" {
+  clusters = word("東", "とう") + word("京", "きょう") + plain("の空山")
+  expect bases(first_line(clusters, 91, Rules { max_spacing: 3 })) == ([0, 25, 48, 71], 91, 3)
+  expect bases(first_line(clusters, 85, Rules { max_spacing: 0 })) == ([0, 25, 45, 65], 85, 0)
+  expect bases(first_line(clusters, 86, Rules { max_spacing: 0 })) == ([0, 25, 45, 65], 85, none)
+}

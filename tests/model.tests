@@ -189,6 +189,7 @@ fn model_justified(unjustified: Line, clusters: [Cluster], line_width: Int, rule
     if open.is_empty() { return unjustified }
     raised = open[turn % open.size]
     least[raised] += 1
+    if rules.max_spacing is some(limit) and least[raised] > limit { return unjustified }
     turn += 1
 
     // A larger least size only rules places out, so each cluster slides on from where it was.
@@ -351,12 +352,17 @@ fn for_justifying(edit rng: random.Rng, take samples: List<Sample>) -> List<Samp
   samples
 }
 
+fn justifying_rules(edit rng: random.Rng) -> Rules {
+  max_spacing: ruby.Length? = if rng.below(3) == 0 { rng.below(12) } else { none }
+  Rules { ..random_rules(edit rng), is_justified: true, max_spacing }
+}
+
 test "crowded paragraphs are justified as the model says" {
   var rng = random.new(1927), spacings = List<ruby.Length?>()
   for _ in 0..1000 {
     drawn = List.filled_by(8, _ => random_sample(edit rng))
     samples = for_justifying(edit rng, drawn)
-    rules = Rules { ..random_rules(edit rng), is_justified: true }
+    rules = justifying_rules(edit rng)
     lines = compare(samples, rng.below(121), rules) else continue
     spacings += lines[..lines.size - 1].map(line => line.spacing)
   }
@@ -372,7 +378,7 @@ test "lines of a real length are justified as the model says" {
   for _ in 0..20 {
     drawn = long_paragraph(edit rng)
     samples = for_justifying(edit rng, drawn)
-    rules = Rules { ..random_rules(edit rng), is_justified: true }
+    rules = justifying_rules(edit rng)
     lines = compare(samples, 250 + rng.below(500), rules) else continue
     widened += lines.count(line => line.clusters.size >= 15 and (line.spacing else 0) > 0)
   }

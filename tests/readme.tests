@@ -37,6 +37,11 @@ test "a character permits stretching but no overhang, and doesn't hang, unless i
 }
 
 test "the default rules center readings, let them touch, force no breaks and don't justify" {
-  expect Rules {}
-    == Rules { alignment: :center, reading_gap: 0, may_force_breaks: false, is_justified: false }
+  expect Rules {} == Rules {
+    alignment: :center,
+    reading_gap: 0,
+    may_force_breaks: false,
+    is_justified: false,
+    max_spacing: none,
+  }
 }
