@@ -13,9 +13,10 @@ fn paragraph(may_begin_line: Bool) -> List<Cluster> {
   })
 }
 
-fn time(name: Str, clusters: [Cluster], line_width: ruby.Length) {
+fn time(name: Str, clusters: [Cluster], line_width: ruby.Length, is_justified: Bool = false) {
+  rules = Rules { alignment: :spread, may_force_breaks: true, is_justified }
   started = Clock.monotonic()
-  lines = ruby.lay_out(clusters, line_width, Rules { alignment: :spread, may_force_breaks: true })
+  lines = ruby.lay_out(clusters, line_width, rules)
   Console.print(
     "{name}: {lines.size.with_noun("line", "lines")} in {(Clock.monotonic() - started).ms()} ms"
   )
@@ -26,4 +27,15 @@ fn main() {
   time("narrow lines", paragraph(may_begin_line: true), 40)
   time("one long line", paragraph(may_begin_line: true), ruby.max_length)
   time("every break forced", paragraph(may_begin_line: false), 800)
+
+  // A last line isn't justified, so the long line needs one after it.
+  last_line = ruby.plain([Glyph { text: "大", width: ruby.max_length }])
+  time("ordinary lines, justified", paragraph(may_begin_line: true), 800, is_justified: true)
+  time("narrow lines, justified", paragraph(may_begin_line: true), 70, is_justified: true)
+  time(
+    "one long line, justified",
+    paragraph(may_begin_line: true) + last_line,
+    ruby.max_length,
+    is_justified: true,
+  )
 }

@@ -162,3 +162,21 @@ test "the limit is on least sizes, and not on the holes that readings make" {
   expect bases(first_line(clusters, 85, Rules { max_spacing: 0 })) == ([0, 25, 45, 65], 85, 0)
   expect bases(first_line(clusters, 86, Rules { max_spacing: 0 })) == ([0, 25, 45, 65], 85, none)
 }
+
+test "a paragraph of one line isn't justified, and an empty one has no lines" {
+  rules = Rules { is_justified: true }
+  expect ruby.lay_out(plain("山川"), each(40, 50), rules).map(bases) == [([0, 20], 40, none)]
+  expect ruby.lay_out([], 50, rules).is_empty()
+}
+
+test "the largest lengths are justified exactly" {
+  most = ruby.max_length
+  last_line = ruby.plain([Glyph { text: "大", width: most }])
+  expect bases(first_line(plain("山川 ") + last_line, most))
+    == ([0, most - 20, most], most, most - 40)
+
+  // The line is one unit short, and its only gap is a hole of nearly half its width.
+  long = ruby.whole_word(base("桜"), [Glyph { text: "ー", width: most - 21 }])
+  hole = (most - 41) / 2
+  expect bases(first_line(plain("山") + long + last_line, most)) == ([0, 21 + hole], most, hole + 1)
+}
