@@ -2,8 +2,10 @@
 
 pub module
 
+import ./layout/bounds { part_has_no_more_glyphs }
 import ./layout/breaking
-import ./layout/fitting { all_of_a_line_fits }
+import ./layout/fitting { all_of_a_line_fits, later_text_is_ignored }
+import ./layout/flush { is_justified_as_asked, is_unjustified_line }
 import ./layout/justify { justify }
 import ./layout/line as setting
 import ./layout/placed
@@ -77,6 +79,10 @@ pub fn lay_out(clusters: [Cluster], line_width: Length, rules: Rules = Rules {})
     every line in result { is_well_set(line, clusters, line_width, rules) }
   }
 
+  claim if succeeds {
+    every line in result { is_justified_as_asked(line, clusters, line_width, rules) }
+  }
+
   claim if fails TooWide(problem) { is_rightly_refused(clusters, problem, line_width, rules) }
   claim if fails TooWide(problem) { all_fit_before(clusters, problem.start, line_width, rules) }
 
@@ -91,9 +97,16 @@ pub fn lay_out(clusters: [Cluster], line_width: Length, rules: Rules = Rules {})
     proof all_of_a_line_fits(line, clusters, line_width, rules)
     end = line.end()
     if rules.is_justified and end < clusters.size {
+      spec plain = line.clusters
+      proof later_text_is_ignored(plain, line.width, clusters, start, line_width, rules)
+      proof part_has_no_more_glyphs(clusters, start, end)
       line = justify(line, clusters[start..end], line_width, rules)
+      proof later_text_is_ignored(line.clusters, line.width, clusters, start, line_width, rules)
+      prove is_unjustified_line(plain, clusters, start, line_width, rules)
     }
 
+    prove is_justified_as_asked(line, clusters, line_width, rules)
+    prove is_well_set(line, clusters, line_width, rules)
     start = end
     lines.push(line)
   }
@@ -107,7 +120,7 @@ spec fn is_well_set(line: Line, clusters: [Cluster], line_width: Int, rules: Rul
     and is_exact_width(line.clusters, clusters[line.start..], line.width)
     and line.width <= line_width
     and (line.spacing is not none
-      or has_no_needless_space(line.clusters, clusters[line.start..], rules))
+      or has_no_needless_space(line.clusters, clusters[line.start..], [], rules))
     and may_be_line(clusters, line.start, line.start + line.clusters.size, rules)
     and is_full(clusters, line.start, line.start + line.clusters.size, line_width, rules)
 }

@@ -3,16 +3,28 @@
 
 import ./pen { Pen, bare_base_is_solid }
 import ./placed { PlacedCluster }
-import ./promises { can_fit, is_earliest_start, is_well_placed, start_allowance, start_of }
+import ./promises {
+  base_end_of, can_fit, is_earliest_start, is_well_placed, keeps_gaps, start_allowance, start_of,
+}
 import ./shape { Shape }
 import ./text { Cluster, Rules }
 
-// Whatever the pen demands after `count` clusters, every line that keeps the rules meets too.
-pub spec fn wastes_nothing(pen: Pen, given: [Cluster], count: Int, rules: Rules) -> Bool {
+// Whatever the pen demands after `count` clusters, every line that keeps the rules and the least
+// gaps meets too.
+pub spec fn wastes_nothing(
+  pen: Pen,
+  given: [Cluster],
+  count: Int,
+  least_gaps: [Int],
+  rules: Rules,
+) -> Bool {
   opaque
   every other: List<PlacedCluster> {
     every width: Int {
-      if width >= 0 and other.size >= count and is_well_placed(other, given, width, rules) {
+      if width >= 0
+          and other.size >= count
+          and is_well_placed(other, given, width, rules)
+          and keeps_gaps(other, least_gaps) {
         meets_demands(other, pen, given, count, width)
       }
     }
@@ -26,7 +38,9 @@ spec fn meets_demands(
   count: Int,
   width: Int,
 ) -> Bool {
-  pen.width <= width and count >= 0 and other.size <= given.size and every i in count..other.size {
+  if not (0 <= count <= other.size <= given.size) { return false }
+  base_end = if count > 0 { base_end_of(other[count - 1]) } else { 0 }
+  pen.width <= width and pen.base_end <= base_end and every i in count..other.size {
     other[i].base.size > 0
       and pen.base_end <= other[i].base[0].x
       and pen.reading_end <= other[i].base[0].x + start_allowance(given[i].base[0])
@@ -34,8 +48,8 @@ spec fn meets_demands(
   }
 }
 
-pub proof fn new_pen_wastes_nothing(given: [Cluster], rules: Rules) {
-  claim wastes_nothing(Pen {}, given, 0, rules)
+pub proof fn new_pen_wastes_nothing(given: [Cluster], least_gaps: [Int], rules: Rules) {
+  claim wastes_nothing(Pen {}, given, 0, least_gaps, rules)
 }
 
 pub proof fn step_wastes_nothing(
@@ -45,28 +59,39 @@ pub proof fn step_wastes_nothing(
   at: Int,
   shape: Shape,
   x: Int,
+  least_gaps: [Int],
   rules: Rules,
 ) {
   require 0 <= at < given.size, shape.is_aligned(given[at], rules)
-  require wastes_nothing(before, given, at, rules),
-    after.is_just_past(before, given[at], shape, x, rules)
-  claim wastes_nothing(after, given, at + 1, rules)
-  claim is_earliest_start(x, given, at, rules)
+  require wastes_nothing(before, given, at, least_gaps, rules),
+    after.is_just_past(before, given[at], shape, x, least_gaps.get(at) else 0, rules)
+  claim wastes_nothing(after, given, at + 1, least_gaps, rules)
+  claim is_earliest_start(x, given, at, least_gaps, rules)
 
   prove every other: List<PlacedCluster> {
     every width: Int {
-      if width >= 0 and other.size > at and is_well_placed(other, given, width, rules) {
+      if width >= 0
+          and other.size > at
+          and is_well_placed(other, given, width, rules)
+          and keeps_gaps(other, least_gaps) {
         x <= start_of(other[at]) and meets_demands(other, after, given, at + 1, width)
       }
     }
   } by {
-    stays_behind(other, width, before, after, given, at, shape, x, rules)
+    stays_behind(other, width, before, after, given, at, shape, x, least_gaps, rules)
   }
 }
 
-pub proof fn width_is_least(pen: Pen, given: [Cluster], count: Int, width: Int, rules: Rules) {
-  require wastes_nothing(pen, given, count, rules)
-  claim if 0 <= width < pen.width {
+pub proof fn width_is_least(
+  pen: Pen,
+  given: [Cluster],
+  count: Int,
+  width: Int,
+  least_gaps: [Int],
+  rules: Rules,
+) {
+  require wastes_nothing(pen, given, count, least_gaps, rules)
+  claim if least_gaps.is_empty() and 0 <= width < pen.width {
     every more in count..=given.size { not can_fit(given, more, width, rules) }
   }
 }
@@ -82,11 +107,13 @@ proof fn stays_behind(
   at: Int,
   shape: Shape,
   x: Int,
+  least_gaps: [Int],
   rules: Rules,
 ) {
   require is_well_placed(other, given, width, rules), 0 <= at < other.size
-  require shape.is_aligned(given[at], rules), after.is_just_past(before, given[at], shape, x, rules)
-  require meets_demands(other, before, given, at, width)
+  require shape.is_aligned(given[at], rules),
+    after.is_just_past(before, given[at], shape, x, least_gaps.get(at) else 0, rules)
+  require meets_demands(other, before, given, at, width), keeps_gaps(other, least_gaps)
   claim x <= start_of(other[at])
   claim meets_demands(other, after, given, at + 1, width)
 

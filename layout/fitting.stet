@@ -1,7 +1,12 @@
 // Proves that text which has been set on a line can't be to blame for a refusal.
 
+import ./flush { edges_of, is_placed_by }
 import ./line { Line }
-import ./promises { all_fit_before, can_fit, is_break, is_well_placed, must_stay_together }
+import ./placed { PlacedCluster }
+import ./promises {
+  all_fit_before, can_fit, is_break, is_exact_width, is_well_placed, must_stay_together,
+}
+import ./raising { edges_ignore_the_rest }
 import ./text { Cluster, Rules }
 
 pub spec fn is_legal(line: Line, clusters: [Cluster], line_width: Int, rules: Rules) -> Bool {
@@ -42,5 +47,32 @@ pub proof fn all_of_a_line_fits(line: Line, clusters: [Cluster], line_width: Int
     }
   } by {
     tail_fits(line, clusters, start, end, line_width, rules)
+  }
+}
+
+// A line is judged the same against its own text as against the rest of its paragraph.
+pub proof fn later_text_is_ignored(
+  placed: [PlacedCluster],
+  width: Int,
+  clusters: [Cluster],
+  start: Int,
+  line_width: Int,
+  rules: Rules,
+) {
+  require 0 <= start and start + placed.size <= clusters.size
+
+  spec own = clusters[start..start + placed.size]
+  spec rest = clusters[start..]
+
+  claim is_well_placed(placed, own, line_width, rules)
+    == is_well_placed(placed, rest, line_width, rules)
+  claim is_exact_width(placed, own, width) == is_exact_width(placed, rest, width)
+  claim if is_placed_by(placed, rest, [], rules) { is_placed_by(placed, own, [], rules) }
+
+  prove own == rest[..placed.size]
+  prove every count in 0..placed.size {
+    edges_of(own, count, [], rules) == edges_of(rest, count, [], rules)
+  } by {
+    edges_ignore_the_rest(rest, placed.size, count, [], rules)
   }
 }

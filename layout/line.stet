@@ -3,11 +3,13 @@
 import ./bounds { cluster_is_limited, part_has_no_more_glyphs }
 import ./breaking { TooWide, earliest_end, line_end }
 import ./earliest { new_pen_wastes_nothing, step_wastes_nothing, wastes_nothing, width_is_least }
+import ./flush { edges_of, is_placed_by }
 import ./pen { Pen, bare_base_is_solid }
 import ./placed { PlacedCluster, PlacedGlyph, place_cluster }
 import ./promises {
   bases_of, can_fit, glyph_count, has_no_needless_space, is_exact_width, is_full, is_inside,
-  is_rightly_refused, is_well_placed, loose_width, may_be_line, needs_width, readings_of,
+  is_rightly_refused, is_well_placed, keeps_gaps, loose_width, may_be_line, needs_width,
+  readings_of,
 }
 import ./shape { shape_of }
 import ./text { Cluster, Length, Rules, max_length }
@@ -42,10 +44,14 @@ pub fn Line.reading_tier(self) -> List<PlacedGlyph> {
 // Sets the longest line that can begin at start.
 pub fn set_line(clusters: [Cluster], start: Size, line_width: Length, rules: Rules) -> Line {
   require start < clusters.size
-  claim if succeeds { result.start == start and result.clusters.size > 0 }
+  claim if succeeds {
+    result.start == start and result.clusters.size > 0 and result.spacing is none
+  }
+
   claim if succeeds {
     is_well_placed(result.clusters, clusters[start..], line_width, rules)
-      and has_no_needless_space(result.clusters, clusters[start..], rules)
+      and has_no_needless_space(result.clusters, clusters[start..], [], rules)
+      and is_placed_by(result.clusters, clusters[start..], [], rules)
   }
 
   claim if succeeds {
@@ -98,21 +104,26 @@ pub fn fill(
   least_gaps: [Length] = [],
 ) -> Draft {
   require line_width >= 0
+  proved require least_gaps.sum() <= max_length
   claim result.widths.size == result.placed.size
   claim if line_width == endless { result.placed.size == clusters.size }
   claim is_well_placed(result.placed, clusters, line_width, rules)
-  claim has_no_needless_space(result.placed, clusters, rules)
+  claim keeps_gaps(result.placed, least_gaps)
+  claim is_placed_by(result.placed, clusters, least_gaps, rules)
+  claim has_no_needless_space(result.placed, clusters, least_gaps, rules)
   claim every i, width in result.widths {
     is_exact_width(result.placed[..i + 1], clusters, width) and width <= line_width
   }
 
-  claim every count in result.placed.size + 1..clusters.size + 1 {
-    not can_fit(clusters, count, line_width, rules)
-      and loose_width(clusters[..count], rules.reading_gap) > line_width
+  claim if least_gaps.is_empty() {
+    every count in result.placed.size + 1..clusters.size + 1 {
+      not can_fit(clusters, count, line_width, rules)
+        and loose_width(clusters[..count], rules.reading_gap) > line_width
+    }
   }
 
   var placed = List<PlacedCluster>(), widths = List<Int>(), pen = Pen {}
-  proof new_pen_wastes_nothing(clusters, rules)
+  proof new_pen_wastes_nothing(clusters, least_gaps, rules)
   for at, cluster in clusters {
     invariant placed.size == at and widths.size == at
     invariant pen.base_end >= 0 and pen.next_reading >= pen.reading_end >= 0
@@ -120,6 +131,9 @@ pub fn fill(
 
     // The pen is past everything that's been placed, so whatever it places next keeps the rules.
     invariant is_well_placed(placed, clusters, line_width, rules)
+    invariant keeps_gaps(placed, least_gaps)
+    invariant pen.edges() == edges_of(clusters, at, least_gaps, rules)
+    invariant is_placed_by(placed, clusters, least_gaps, rules)
 
     // The line may be cut after any cluster, so each one's width has to be exact.
     invariant is_exact_width(placed, clusters, pen.width) and pen.reading_end <= pen.width
@@ -128,23 +142,27 @@ pub fn fill(
     }
 
     // No other line gets ahead of the pen, so what doesn't fit here wouldn't fit on any.
-    invariant wastes_nothing(pen, clusters, at, rules)
-    invariant has_no_needless_space(placed, clusters, rules)
+    invariant wastes_nothing(pen, clusters, at, least_gaps, rules)
+    invariant has_no_needless_space(placed, clusters, least_gaps, rules)
 
     // Leaning only saves room, so what doesn't fit here wouldn't fit side by side either.
     invariant pen.width <= line_width
-    invariant max(pen.base_end, pen.next_reading)
-      <= loose_width(clusters[..at], rules.reading_gap) + rules.reading_gap
+    invariant if least_gaps.is_empty() {
+      max(pen.base_end, pen.next_reading)
+        <= loose_width(clusters[..at], rules.reading_gap) + rules.reading_gap
+    }
 
     // No glyph moves the pen by more than the largest length, which keeps it from overflowing.
-    invariant max(pen.base_end, pen.next_reading) <= glyph_count(clusters[..at]) * max_length
+    invariant max(pen.base_end, pen.next_reading)
+      <= glyph_count(clusters[..at]) * max_length + least_gaps[..min(at, least_gaps.size)].sum()
 
     proof cluster_is_limited(clusters, at)
+    prove least_gaps[..min(at + 1, least_gaps.size)].sum() <= max_length
     shape = shape_of(cluster, rules)
     spec before = pen
     x = pen.advance(cluster, shape, least_gaps.get(at) else 0, rules)
-    proof step_wastes_nothing(before, pen, clusters, at, shape, x, rules)
-    proof width_is_least(pen, clusters, at + 1, line_width, rules)
+    proof step_wastes_nothing(before, pen, clusters, at, shape, x, least_gaps, rules)
+    proof width_is_least(pen, clusters, at + 1, line_width, least_gaps, rules)
     if pen.width > line_width { break }
 
     placed.push(place_cluster(cluster, shape, x))

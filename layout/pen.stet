@@ -3,6 +3,7 @@
 // Each cluster goes as early as the rules allow. So a long reading leans as far as its neighbors
 // let it, and whatever it still needs shows up as space beside its base.
 
+import ./flush { Edges }
 import ./placed { PlacedCluster }
 import ./promises {
   end_allowance, end_of, is_aligned, is_inside, is_whole, solid_width, start_allowance, start_of,
@@ -27,7 +28,11 @@ pub fn Pen.advance(
   least_gap: Length,
   rules: Rules,
 ) -> Int {
-  claim @is_just_past(old self, cluster, shape, result, rules)
+  claim @is_just_past(old self, cluster, shape, result, least_gap, rules)
+  claim if shape.is_aligned(cluster, rules) {
+    result == (old self).edges().next_start(cluster, least_gap, rules)
+      and @edges() == (old self).edges().past(cluster, result, rules)
+  }
 
   x = @earliest_start(cluster, shape, least_gap)
   last = cluster.last()
@@ -59,6 +64,10 @@ fn width_without_hanging(base: [Glyph]) -> Int? {
   total_width(base[..last + 1])
 }
 
+pub spec fn Pen.edges(self) -> Edges {
+  Edges { base_end: @base_end, reading_end: @reading_end, next_reading: @next_reading }
+}
+
 // The pen keeps whatever comes next clear of a cluster that's been placed.
 pub spec fn Pen.is_past(
   self,
@@ -88,12 +97,13 @@ pub spec fn Pen.is_just_past(
   cluster: Cluster,
   shape: Shape,
   x: Int,
+  least_gap: Int,
   rules: Rules,
 ) -> Bool {
   opaque
   base_end = x + shape.base.end
   is_base_blocked = x + shape.base.start
-    <= max(before.base_end, before.reading_end - start_allowance(cluster.base[0]))
+    <= max(before.base_end + least_gap, before.reading_end - start_allowance(cluster.base[0]))
   next_reading =
     max(before.next_reading, base_end - end_allowance(cluster.base[cluster.base.size - 1]))
   if @base_end > base_end { return false }

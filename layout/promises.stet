@@ -197,6 +197,18 @@ pub spec fn is_well_placed(
     and overhangs_as_permitted(placed, given)
 }
 
+pub spec fn base_end_of(cluster: PlacedCluster) -> Int {
+  if cluster.base.is_empty() { 0 } else { end_of(cluster.base[cluster.base.size - 1]) }
+}
+
+// Each base starts at least this far after the one before it, or after the line's start.
+pub spec fn keeps_gaps(placed: [PlacedCluster], least_gaps: [Int]) -> Bool {
+  every i in 0..min(placed.size, least_gaps.size) {
+    before = if i > 0 { base_end_of(placed[i - 1]) } else { 0 }
+    placed[i].base.size > 0 and before + least_gaps[i] <= placed[i].base[0].x
+  }
+}
+
 // The next three terms compare with every way to place the glyphs that keeps the rules above.
 
 // A line of this width could hold the first `count` clusters.
@@ -207,20 +219,36 @@ pub spec fn can_fit(given: [Cluster], count: Int, line_width: Int, rules: Rules)
   }
 }
 
-// No line, however wide, could start the cluster at this index before x.
-pub spec fn is_earliest_start(x: Int, given: [Cluster], at: Int, rules: Rules) -> Bool {
+// No line that keeps these gaps, however wide, could start the cluster at this index before x.
+pub spec fn is_earliest_start(
+  x: Int,
+  given: [Cluster],
+  at: Int,
+  least_gaps: [Int],
+  rules: Rules,
+) -> Bool {
   opaque
   every other: List<PlacedCluster> {
     every width: Int {
-      if width >= 0 and 0 <= at < other.size and is_well_placed(other, given, width, rules) {
+      if width >= 0
+          and 0 <= at < other.size
+          and is_well_placed(other, given, width, rules)
+          and keeps_gaps(other, least_gaps) {
         x <= start_of(other[at])
       }
     }
   }
 }
 
-pub spec fn has_no_needless_space(placed: [PlacedCluster], given: [Cluster], rules: Rules) -> Bool {
-  every i, cluster in placed { is_earliest_start(start_of(cluster), given, i, rules) }
+pub spec fn has_no_needless_space(
+  placed: [PlacedCluster],
+  given: [Cluster],
+  least_gaps: [Int],
+  rules: Rules,
+) -> Bool {
+  every i, cluster in placed {
+    is_earliest_start(start_of(cluster), given, i, least_gaps, rules)
+  }
 }
 
 // Each of the paragraph's first `count` clusters belongs to exactly one line, and no line is empty.

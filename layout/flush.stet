@@ -1,0 +1,248 @@
+// The terms that claims about justified lines use. Like those in promises.stet, they call none of
+// the code that they judge.
+//
+// `given` is the text of one line, and `plain` is that line as it's set without justifying.
+
+import ./line { Line }
+import ./placed { PlacedCluster }
+import ./promises {
+  box_width_of, end_allowance, end_of, has_no_needless_space, is_well_placed, keeps_gaps,
+  room_before, solid_width, spreads_base, spreads_reading, start_allowance, start_of,
+}
+import ./text { Cluster, Glyph, Rules }
+
+// The base character at this index can't hang, or hangs only when it must and didn't have to. The
+// characters before it count too, but they can't end any later than it does.
+pub spec fn is_kept_in(plain: PlacedCluster, given: Cluster, k: Int, line_width: Int) -> Bool {
+  if not (0 <= k < given.base.size) { return false }
+  class = given.base[k].class
+  fits = k < plain.base.size and end_of(plain.base[k]) <= line_width
+  given.reading.size > 0 or not class.may_hang or (class.hangs_only_when_it_must and fits)
+}
+
+// Every glyph that counts ends by `end`.
+pub spec fn ends_by(
+  placed: [PlacedCluster],
+  end: Int,
+  plain: [PlacedCluster],
+  given: [Cluster],
+  line_width: Int,
+) -> Bool {
+  end >= 0 and placed.size == plain.size == given.size and every i, cluster in placed {
+    is_reading_in = every glyph in cluster.reading { end_of(glyph) <= end }
+    is_reading_in and every k, glyph in cluster.base {
+      end_of(glyph) <= end or not is_kept_in(plain[i], given[i], k, line_width)
+    }
+  }
+}
+
+// The farthest glyph that counts ends exactly at the line width.
+pub spec fn is_flush(
+  placed: [PlacedCluster],
+  plain: [PlacedCluster],
+  given: [Cluster],
+  line_width: Int,
+) -> Bool {
+  ends_by(placed, line_width, plain, given, line_width)
+    and not ends_by(placed, line_width - 1, plain, given, line_width)
+}
+
+// The gap before the cluster at this index may stretch.
+pub spec fn is_open_gap(
+  at: Int,
+  plain: [PlacedCluster],
+  given: [Cluster],
+  line_width: Int,
+) -> Bool {
+  if not (0 < at < given.size and plain.size == given.size) { return false }
+  before = given[at - 1].base
+  before[before.size - 1].class.may_stretch_after
+    and given[at].base[0].class.may_stretch_before
+    and any later in at..given.size {
+      any k in 0..given[later].base.size { is_kept_in(plain[later], given[later], k, line_width) }
+    }
+}
+
+pub spec fn open_gaps(plain: [PlacedCluster], given: [Cluster], line_width: Int) -> [Bool] {
+  opaque
+
+  claim result.size == given.size
+  claim every at, is_open in result { is_open == is_open_gap(at, plain, given, line_width) }
+
+  range_list(0, given.size).map(at => is_open_gap(at, plain, given, line_width))
+}
+
+// A gap's least size, after the open ones have been raised in turn this many times in all.
+pub spec fn least_size(at: Int, is_open: [Bool], raises: Int) -> Int {
+  open_count = is_open.count(open => open)
+  if not (0 <= at < is_open.size and is_open[at] and open_count > 0) { return 0 }
+  has_had_its_turn = is_open[..at].count(open => open) < raises % open_count
+  raises / open_count + (if has_had_its_turn { 1 } else { 0 })
+}
+
+pub spec fn least_sizes(is_open: [Bool], raises: Int) -> [Int] {
+  opaque
+
+  claim result.size == is_open.size
+  claim every at, size in result { size == least_size(at, is_open, raises) }
+
+  range_list(0, is_open.size).map(at => least_size(at, is_open, raises))
+}
+
+pub spec fn is_within_limit(spacing: Int, rules: Rules) -> Bool {
+  spacing <= (rules.max_spacing else spacing)
+}
+
+// With these least gaps, the line would still be short.
+pub spec fn falls_short(
+  least_gaps: [Int],
+  plain: [PlacedCluster],
+  given: [Cluster],
+  line_width: Int,
+  rules: Rules,
+) -> Bool {
+  opaque
+  every other: List<PlacedCluster> {
+    every width: Int {
+      if other.size == given.size
+          and is_well_placed(other, given, width, rules)
+          and is_placed_by(other, given, least_gaps, rules) {
+        ends_by(other, line_width - 1, plain, given, line_width)
+      }
+    }
+  }
+}
+
+// These are the first least sizes that don't leave the line short. It keeps them, with no other
+// space that it doesn't need, and its spacing is the largest of them.
+pub spec fn is_raised(
+  line: Line,
+  raises: Int,
+  plain: [PlacedCluster],
+  given: [Cluster],
+  line_width: Int,
+  rules: Rules,
+) -> Bool {
+  is_open = open_gaps(plain, given, line_width)
+  least_gaps = least_sizes(is_open, raises)
+  spacing = line.spacing else return false
+  least_gaps.has(spacing)
+    and every size in least_gaps { size <= spacing }
+    and keeps_gaps(line.clusters, least_gaps)
+    and has_no_needless_space(line.clusters, given, least_gaps, rules)
+    and every fewer in 0..raises {
+      falls_short(least_sizes(is_open, fewer), plain, given, line_width, rules)
+    }
+}
+
+// The line is flush within the limit, or else no raises could make it so and it's left as it was.
+pub spec fn is_rightly_justified(
+  line: Line,
+  plain: [PlacedCluster],
+  given: [Cluster],
+  line_width: Int,
+  rules: Rules,
+) -> Bool {
+  opaque
+  if line.spacing is some(spacing) {
+    return is_flush(line.clusters, plain, given, line_width)
+      and is_within_limit(spacing, rules)
+      and any raises in 0..=line_width { is_raised(line, raises, plain, given, line_width, rules) }
+  }
+
+  is_open = open_gaps(plain, given, line_width)
+  line.clusters == plain and every raises: Int {
+    least_gaps = least_sizes(is_open, raises)
+    if raises >= 0 and every size in least_gaps { is_within_limit(size, rules) } {
+      falls_short(least_gaps, plain, given, line_width, rules)
+    }
+  }
+}
+
+// These clusters are placed as they'd be on an unjustified line that begins at `start`.
+pub spec fn is_unjustified_line(
+  placed: [PlacedCluster],
+  clusters: [Cluster],
+  start: Int,
+  line_width: Int,
+  rules: Rules,
+) -> Bool {
+  0 <= start <= clusters.size
+    and is_well_placed(placed, clusters[start..], line_width, rules)
+    and has_no_needless_space(placed, clusters[start..], [], rules)
+}
+
+// `clusters` is the whole paragraph, whose last line is never justified.
+pub spec fn is_justified_as_asked(
+  line: Line,
+  clusters: [Cluster],
+  line_width: Int,
+  rules: Rules,
+) -> Bool {
+  opaque
+  end = line.start + line.clusters.size
+  if not rules.is_justified or end >= clusters.size { return line.spacing is none }
+  any plain: List<PlacedCluster> {
+    plain.size == line.clusters.size
+      and is_unjustified_line(plain, clusters, line.start, line_width, rules)
+      and is_rightly_justified(line, plain, clusters[line.start..end], line_width, rules)
+  }
+}
+
+// To speak of least sizes that a line didn't take, the next terms work out where they'd put each
+// cluster.
+
+// Where the last base and the last reading end, and the earliest that another reading may start.
+pub spec data Edges { base_end: Int, reading_end: Int, next_reading: Int }
+
+pub spec fn tier_start(glyphs: [Glyph], box_width: Int, is_spread: Bool) -> Int {
+  room_before(0, glyphs.size, box_width - solid_width(glyphs), is_spread)
+}
+
+pub spec fn tier_end(glyphs: [Glyph], box_width: Int, is_spread: Bool) -> Int {
+  width = solid_width(glyphs)
+  width + room_before(glyphs.size - 1, glyphs.size, box_width - width, is_spread)
+}
+
+pub spec fn Edges.next_start(self, cluster: Cluster, least_gap: Int, rules: Rules) -> Int {
+  box_width = box_width_of(cluster)
+  x = max(@base_end + least_gap, @reading_end - start_allowance(cluster.base[0]))
+    - tier_start(cluster.base, box_width, spreads_base(cluster, rules))
+  if cluster.reading.is_empty() { return x }
+  max(x, @next_reading - tier_start(cluster.reading, box_width, spreads_reading(cluster, rules)))
+}
+
+pub spec fn Edges.past(self, cluster: Cluster, x: Int, rules: Rules) -> Edges {
+  box_width = box_width_of(cluster)
+  base_end = x + tier_end(cluster.base, box_width, spreads_base(cluster, rules))
+  next_reading = max(@next_reading, base_end - end_allowance(cluster.base[cluster.base.size - 1]))
+  if cluster.reading.is_empty() {
+    return Edges { base_end, reading_end: @reading_end, next_reading }
+  }
+
+  reading_end = x + tier_end(cluster.reading, box_width, spreads_reading(cluster, rules))
+  Edges { base_end, reading_end, next_reading: max(next_reading, reading_end + rules.reading_gap) }
+}
+
+// The edges of the first `count` clusters.
+pub spec fn edges_of(given: [Cluster], count: Int, least_gaps: [Int], rules: Rules) -> Edges {
+  if not (0 < count <= given.size) {
+    return Edges { base_end: 0, reading_end: 0, next_reading: 0 }
+  }
+
+  before = edges_of(given, count - 1, least_gaps, rules)
+  x = before.next_start(given[count - 1], least_gaps.get(count - 1) else 0, rules)
+  before.past(given[count - 1], x, rules)
+}
+
+pub spec fn is_placed_by(
+  placed: [PlacedCluster],
+  given: [Cluster],
+  least_gaps: [Int],
+  rules: Rules,
+) -> Bool {
+  placed.size <= given.size and every i, cluster in placed {
+    start_of(cluster)
+      == edges_of(given, i, least_gaps, rules).next_start(given[i], least_gaps.get(i) else 0, rules)
+  }
+}
