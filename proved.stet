@@ -2,12 +2,14 @@
 
 import ./layout/breaking { TooWide }
 import ./layout/fitting { is_legal, tail_fits }
+import ./layout/flush { least_sizes }
 import ./layout/line { Line }
 import ./layout/placed { PlacedCluster, PlacedGlyph }
 import ./layout/promises {
   bases_of, can_fit, covers, end_of, glyph_count, is_before, is_break, is_rightly_refused,
   is_row_of, is_tier_at, is_well_placed, readings_of, room_before, solid_width,
 }
+import ./layout/raising { raises_add_up }
 import ./layout/text { Cluster, Glyph, Length, Rules }
 import ./ruby
 
@@ -47,6 +49,20 @@ pub proof fn spacing_is_even(
   claim if is_spread { 0 <= space - 2 * (placed[0].x - x) <= 3 } else { space == 0 }
 
   room_grows_evenly(i, j, given.size, box_width - solid_width(given), is_spread)
+}
+
+// Every raise goes to an open gap, and no gap's least size stands out. If two differ, it's by one
+// unit, and the earlier gap has it.
+pub proof fn raises_are_even(is_open: [Bool], raises: Int, i: Int, j: Int) {
+  require raises >= 0, 0 <= i <= j < is_open.size
+
+  spec sizes = least_sizes(is_open, raises)
+
+  claim if is_open.has(true) { sizes.sum() == raises }
+  claim if not is_open[i] { sizes[i] == 0 }
+  claim if is_open[i] and is_open[j] { 0 <= sizes[i] - sizes[j] <= 1 }
+
+  raises_add_up(is_open, raises, is_open.size)
 }
 
 // A refused paragraph couldn't have been set at all, even by ending its earlier lines elsewhere.

@@ -72,7 +72,8 @@ pub spec fn open_gaps(plain: [PlacedCluster], given: [Cluster], line_width: Int)
   range_list(0, given.size).map(at => is_open_gap(at, plain, given, line_width))
 }
 
-// A gap's least size, after the open ones have been raised in turn this many times in all.
+// A gap's least size, after the open ones have been raised in turn this many times in all. This
+// restates the code, so `raises_are_even` in proved.stet checks it against the rule.
 pub spec fn least_size(at: Int, is_open: [Bool], raises: Int) -> Int {
   open_count = is_open.count(open => open)
   if not (0 <= at < is_open.size and is_open[at] and open_count > 0) { return 0 }
