@@ -10,6 +10,7 @@ import ./layout/promises {
   is_row_of, is_tier_at, is_well_placed, readings_of, room_before, solid_width,
 }
 import ./layout/raising { raises_add_up }
+import ./layout/settled { breaks_agree, refusal_carries_over, refusal_is_first }
 import ./layout/text { Cluster, Glyph, Length, Rules }
 import ./ruby
 
@@ -80,6 +81,37 @@ pub proof fn refusal_is_unavoidable(
   line = lines[line_holding(lines, clusters.size, problem.start, 0)]
   if is_legal(line, clusters, line_width, rules) {
     tail_fits(line, clusters, problem.start, problem.end, line_width, rules)
+  }
+}
+
+// A paragraph has the same text on each line, or the same refusal, whether or not it's justified.
+pub fn justifying_moves_no_text(clusters: [Cluster], line_width: Length, rules: Rules) -> Bool {
+  claim result
+
+  ragged = Rules { ..rules, is_justified: false, max_spacing: none }
+  lines = ruby.lay_out(clusters, line_width, rules) catch problem {
+    proof refusal_carries_over(problem, clusters, line_width, rules, ragged)
+    ragged_lines = ruby.lay_out(clusters, line_width, ragged) catch ragged_problem {
+      proof refusal_carries_over(ragged_problem, clusters, line_width, ragged, rules)
+      proof refusal_is_first(problem, ragged_problem, clusters, line_width, rules)
+      proof refusal_is_first(ragged_problem, problem, clusters, line_width, ragged)
+      return problem == ragged_problem
+    }
+
+    proof refusal_is_unavoidable(clusters, problem, ragged_lines, line_width, ragged)
+    return false
+  }
+
+  ragged_lines = ruby.lay_out(clusters, line_width, ragged) catch problem {
+    proof refusal_carries_over(problem, clusters, line_width, ragged, rules)
+    proof refusal_is_unavoidable(clusters, problem, lines, line_width, rules)
+    return false
+  }
+
+  proof breaks_agree(lines, ragged_lines, lines.size, clusters, line_width, rules, ragged)
+  proof breaks_agree(ragged_lines, lines, ragged_lines.size, clusters, line_width, ragged, rules)
+  lines.size == ragged_lines.size and every i, line in lines {
+    line.start == ragged_lines[i].start and line.clusters.size == ragged_lines[i].clusters.size
   }
 }
 
