@@ -1,5 +1,5 @@
 # ruby
-A Stet package that sets ruby: the small readings above Japanese and Chinese characters, or the glosses in a language course. You give it measured characters, their readings and your rules. It centers or spreads each reading, lets long ones lean over willing neighbors, adds space where they can't, and returns lines with positions for both tiers. It knows nothing of fonts or scripts, and draws nothing.
+A Stet package that sets ruby: the small readings above Japanese and Chinese characters, or the glosses in a language course. You give it measured characters, their readings and your rules. It centers or spreads each reading, lets long ones lean over willing neighbors, adds space where they can't, and returns lines, justified if you like, with positions for both tiers. It knows nothing of fonts or scripts, and draws nothing.
 
 ## Using it
 Add it with `stet add PATH/TO/THIS/FOLDER local/ruby`.
@@ -42,16 +42,40 @@ Lengths are whole numbers from 0 to 2^32 - 1, in a unit that you choose, such as
 | `overhang_start`, `overhang_end` | 0 | How far a neighbor's reading may lean over that side |
 | `may_begin_line`, `may_end_line` | true | Whether a line may break before it, or after it |
 | `may_hang` | false | Whether it may pass the line's end when it has no reading, as a space or a comma might |
+| `hangs_only_when_it_must` | false | If it may hang, whether justifying keeps it inside the line when it fits there, as with a comma |
+| `may_stretch_before`, `may_stretch_after` | true | Whether justifying may widen the gap before it, or after it |
 
 | The paragraph's `Rules` | Default | Meaning |
 |-|-|-|
 | `alignment` | `:center` | `:spread` spaces a short reading out over its base, and `:spread_both` also spaces a short base out under its reading. A cluster can override it |
 | `reading_gap` | 0 | The least space between two readings |
 | `may_force_breaks` | false | Whether to break between clusters anyway, where the classes leave no way to end a line |
+| `is_justified` | false | Whether to make every line but the last flush at both ends |
+| `max_spacing` | none | The most spacing that a justified line may have. One that needs more is left unjustified |
 
-A `Line` has its `width`, and its placed `clusters`, which are the paragraph's `start..end()`. If text that can't be split is wider than a line, `lay_out` fails with `TooWide`, which names the first such clusters and the width that they need. Later text may need more. That width can be too large for a length, so test it with `Length.of` before you try again with it.
+Two rules may call for care when you give out classes:
+- Any number of characters may hang at a line's end. To keep a row of commas from all hanging, let only the last of them hang.
+- Only the two characters beside a break decide it. So give a space after an opening bracket, or at a paragraph's start, a class that can't end a line. Otherwise a line could end with the bracket and its space, or hold nothing but the space. The space then has to fit on a line with what follows it.
 
-demo/main.stet prints an SVG of Japanese, Chinese and Spanish: `stet run demo/main.stet > ruby.svg`. bench/main.stet times paragraphs of a million clusters, which take under a second each.
+A `Line` has its `width`, its `spacing` if it's justified, and its placed `clusters`, which are the paragraph's `start..end()`. If text that can't be split is wider than a line, `lay_out` fails with `TooWide`, which names the first such clusters and the width that they need. Later text may need more. That width can be too large for a length, so test it with `Length.of` before you try again with it.
+
+demo/main.stet prints an SVG of Japanese, Chinese and Spanish, and then the opening of Rashomon before and after justifying: `stet run demo/main.stet > ruby.svg`. bench/main.stet times paragraphs of a million clusters, which take under a second each, or up to about two if they're justified.
+
+## Justifying
+With `Rules { is_justified: true }`, every line but the paragraph's last is widened until it's flush, including one that ends in a forced break. Breaks and refusals stay as they are.
+
+The tightest gaps widen first, so space that a long reading already needed counts toward its gap. Here's the first line of 東京の空山, with the readings and classes above. The hole of 5 before 京 only grows once the other gaps have caught up.
+
+| Line width | Bases | `spacing` |
+|-|-|-|
+| 91, not justified | 東0 京25 の45 空65 | none |
+| 91 | 東0 京25 の48 空71 | 3 |
+| 104 | 東0 京28 の56 空84 | 8 |
+
+- **What's flush.** The farthest glyph that *counts*, in either tier, ends exactly at the line width. All readings count. Base characters count up to the last one that can't hang, or that `hangs_only_when_it_must` and lies wholly inside the unjustified line. So a comma that fits stays inside, and a space is pushed out. The line's `width` still leaves out both.
+- **Where space goes.** A gap runs from one cluster's last base character to the next one's first. It's *open* if both allow stretching there, and the later one counts. Nothing changes inside a cluster.
+- **How much.** Each open gap has a *least size*, at first 0. These are raised by one unit each in turn, from the line's start, until the line is flush. Every cluster starts as early as the least sizes and the other rules allow, so a line that's already flush doesn't move.
+- **Loose lines.** A line's `spacing` is its largest least size, or 0 if it was already flush. A line that would pass `max_spacing`, or is short and has no open gap, is left as it would be unjustified. Its `spacing` is none, as it is for a last line, and for every line when justifying is off.
 
 ## What's proved
 layout/promises.stet defines the terms, and proved.stet has what follows from them.
