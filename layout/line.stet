@@ -85,7 +85,12 @@ fn natural_width(clusters: [Cluster], rules: Rules) -> Int {
   require clusters.size > 0
   claim needs_width(clusters, result, rules)
 
-  fill(clusters, endless, rules).widths[clusters.size - 1]
+  draft = fill(clusters, endless, rules)
+  width = draft.widths[clusters.size - 1]
+
+  // The draft itself shows that this width is enough.
+  prove is_well_placed(draft.placed, clusters, width, rules)
+  width
 }
 
 // The width of a line that has room for anything.
