@@ -78,11 +78,11 @@ The tightest gaps widen first, so space that a long reading already needed count
 - **Loose lines.** A line's `spacing` is its largest least size, or 0 if it was already flush. A line that would pass `max_spacing`, or is short and has no open gap, is left as it would be unjustified. Its `spacing` is none, as it is for a last line, and for every line when justifying is off.
 
 ## What's proved
-layout/promises.stet defines the terms, and proved.stet has what follows from them.
+layout/promises.stet and layout/flush.stet define the terms, and proved.stet has what follows from them.
 
 `plain`, `per_character` and `whole_word` keep every character, in order, and give each base just the reading and the alignment that you gave it.
 
-These hold for all the lines that `lay_out` returns:
+These hold for all the lines that `lay_out` returns, justified or not:
 - Every cluster is on exactly one line, in order, with all of its base and all of its reading. So a reading is never split, or parted from its base.
 - A reading is centered on its base, to within one unit.
 - Within a cluster, a tier that its alignment doesn't spread has no holes. In one that's spread, the spaces differ by one unit at most, and each is twice the space before the first glyph, plus up to three units from rounding.
@@ -93,18 +93,26 @@ These hold for all the lines that `lay_out` returns:
 - `base_tier` and `reading_tier` give all of the line's glyphs, in order, at those positions.
 - A line ends where the classes allow, unless you ask for `may_force_breaks`.
 
-The rest compare the result with every other way to place the glyphs that keeps those rules and the same alignments:
-- No needless space is added, since no cluster could start any earlier on its line.
+These compare the result with every other way to place the glyphs that keeps those rules and the same alignments:
+- No needless space is added to a line that reports no spacing, since no cluster could start any earlier on it.
 - Each line is full, since it couldn't have reached any later break that the classes allow.
 - A break is forced only if no legal one could have fitted on that line, earlier or later, and it comes after the last cluster that could fit.
 - A paragraph is refused only if it couldn't be set at all, whether by leaning, by hanging or by ending its lines elsewhere.
 - `TooWide` names all of the first run of clusters that can't be split and doesn't fit. Its `width` is more than the line's, and is the least that could hold them.
 
+And of justifying:
+- It never changes which text is on which line, or what's refused.
+- A last line reports no spacing, and nor does any line when justifying is off.
+- A line that reports a spacing is exactly flush, and that spacing is within the limit.
+- Its spacing is its largest least size. Only open gaps are raised, their least sizes differ by one unit at most, with the larger ones first, and fewer raises would have left the line short.
+- Each of its gaps is as wide as its least size or wider, and no cluster could start any earlier and keep those sizes.
+- Any other line that was to be justified is placed as it would be unjustified, and no number of raises within the limit could have made it flush.
+
 `lay_out` always ends, and it never panics on a paragraph of up to two billion glyphs, whatever their lengths.
 
 ## What's only tested, or checked at run time
-- The example above, the defaults in the two tables, and the wording of `TooWide`'s message are only tested.
-- As a check on the claims themselves, tests compare whole layouts and refusals with a slow model, on paragraphs of up to 120 clusters, with lines of 15 to 50 and more, long words, and long runs with no break.
-- Speed and memory aren't proved. Tests lay out 300,000 glyphs within their time limit, as short lines, as one line, as one word and as a run that hangs.
+- The examples above, the defaults for `Class` and `Rules`, the advice on commas and spaces, and the wording of `TooWide`'s message are only tested.
+- As a check on the claims themselves, tests compare whole layouts and refusals with a slow model, on paragraphs of up to 120 clusters, with lines of 15 to 50 and more, long words, and long runs with no break. The model justifies by raising one gap by one unit at a time.
+- Speed and memory aren't proved. Tests lay out 300,000 glyphs within their time limit, as short lines, as one line, as one word and as a run that hangs. test/million.stet justifies a million clusters with the largest lengths.
 - A length that's out of range, an empty base, or the wrong number of readings for `per_character` is the caller's mistake. It's checked at run time and panics, and a test makes each mistake. `Length.of(n)` tests a number from outside.
 - Beyond two billion glyphs, a position could overflow. That's checked at run time, and panics.
