@@ -93,6 +93,8 @@ pub fn justifying_moves_no_text(clusters: [Cluster], line_width: Length, rules: 
     proof refusal_carries_over(problem, clusters, line_width, rules, ragged)
     ragged_lines = ruby.lay_out(clusters, line_width, ragged) catch ragged_problem {
       proof refusal_carries_over(ragged_problem, clusters, line_width, ragged, rules)
+
+      // Each names the first text that doesn't fit, so neither can start after the other.
       proof refusal_is_first(problem, ragged_problem, clusters, line_width, rules)
       proof refusal_is_first(ragged_problem, problem, clusters, line_width, ragged)
       return problem == ragged_problem
@@ -103,13 +105,13 @@ pub fn justifying_moves_no_text(clusters: [Cluster], line_width: Length, rules: 
   }
 
   ragged_lines = ruby.lay_out(clusters, line_width, ragged) catch problem {
+    // This refusal would be right under the other rules too, and yet they set the paragraph.
     proof refusal_carries_over(problem, clusters, line_width, ragged, rules)
     proof refusal_is_unavoidable(clusters, problem, lines, line_width, rules)
     return false
   }
 
   proof breaks_agree(lines, ragged_lines, lines.size, clusters, line_width, rules, ragged)
-  proof breaks_agree(ragged_lines, lines, ragged_lines.size, clusters, line_width, ragged, rules)
   lines.size == ragged_lines.size and every i, line in lines {
     line.start == ragged_lines[i].start and line.clusters.size == ragged_lines[i].clusters.size
   }

@@ -5,7 +5,7 @@ pub module
 import ./layout/bounds { part_has_no_more_glyphs }
 import ./layout/breaking
 import ./layout/fitting { all_of_a_line_fits, later_text_is_ignored }
-import ./layout/flush { is_justified_as_asked, is_unjustified_line }
+import ./layout/flush { is_justified_as_asked }
 import ./layout/justify { justify }
 import ./layout/line as setting
 import ./layout/placed
@@ -102,11 +102,8 @@ pub fn lay_out(clusters: [Cluster], line_width: Length, rules: Rules = Rules {})
       proof part_has_no_more_glyphs(clusters, start, end)
       line = justify(line, clusters[start..end], line_width, rules)
       proof later_text_is_ignored(line.clusters, line.width, clusters, start, line_width, rules)
-      prove is_unjustified_line(plain, clusters, start, line_width, rules)
     }
 
-    prove is_justified_as_asked(line, clusters, line_width, rules)
-    prove is_well_set(line, clusters, line_width, rules)
     start = end
     lines.push(line)
   }

@@ -6,7 +6,6 @@ import ./placed { PlacedCluster }
 import ./promises {
   all_fit_before, can_fit, is_break, is_exact_width, is_well_placed, must_stay_together,
 }
-import ./raising { edges_ignore_the_rest }
 import ./text { Cluster, Rules }
 
 pub spec fn is_legal(line: Line, clusters: [Cluster], line_width: Int, rules: Rules) -> Bool {
@@ -69,10 +68,7 @@ pub proof fn later_text_is_ignored(
   claim is_exact_width(placed, own, width) == is_exact_width(placed, rest, width)
   claim if is_placed_by(placed, rest, [], rules) { is_placed_by(placed, own, [], rules) }
 
-  prove own == rest[..placed.size]
   prove every count in 0..placed.size {
     edges_of(own, count, [], rules) == edges_of(rest, count, [], rules)
-  } by {
-    edges_ignore_the_rest(rest, placed.size, count, [], rules)
   }
 }

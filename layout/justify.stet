@@ -12,8 +12,8 @@ import ./pen { Pen }
 import ./placed { PlacedCluster }
 import ./promises { glyph_count, is_exact_width, is_well_placed, is_whole, solid_width }
 import ./raising {
-  can_search, is_extent, is_first_flush, is_last_kept_in, loose_line_stays, raised_line_is_flush,
-  raises_add_up, reach_follows_raises, reach_of, rigid_line_stays, search_has_bounds,
+  can_search, is_extent, is_first_flush, loose_line_stays, raised_line_is_flush, raises_add_up,
+  reach_follows_raises, reach_of, rigid_line_stays, search_has_bounds,
 }
 import ./shape { Shape, shape_of }
 import ./text { Cluster, Length, Rules, max_length, total_width }
@@ -82,7 +82,6 @@ fn raises_to_flush(
   // Each raise takes a unit of the line, so it can't need more raises than it's wide.
   var too_few: Length = 0, enough = line_width
   while enough - too_few > 1 {
-    invariant too_few < enough <= line_width
     invariant reach_of(clusters, extent, least_sizes(is_open, too_few), rules) < line_width
     invariant reach_of(clusters, extent, least_sizes(is_open, enough), rules) >= line_width
 
@@ -94,6 +93,7 @@ fn raises_to_flush(
     }
   }
 
+  // The last raise adds one unit at most, so it doesn't overshoot.
   proof reach_follows_raises(clusters, extent, is_open, too_few, enough, rules)
   enough
 }
@@ -124,14 +124,12 @@ fn extent_of(placed: [PlacedCluster], clusters: [Cluster], line_width: Length) -
       can_hang = glyph.class.may_hang and not cluster.has_reading()
       fits = index < first_outside
       if not can_hang or (glyph.class.hangs_only_when_it_must and fits) {
-        prove is_last_kept_in(placed[at], cluster, index, line_width)
+        // If the whole base's width doesn't overflow, nor does the part that hangs.
         proof cluster_is_limited(clusters, at)
         prove solid_width(cluster.base[index + 1..]) <= solid_width(cluster.base)
         return Extent { count: at + 1, hanging: total_width(cluster.base[index + 1..]) }
       }
     }
-
-    prove not is_kept_in(placed[at], cluster, 0, line_width)
   }
 
   Extent { count: 0, hanging: 0 }
@@ -149,6 +147,7 @@ fn shapes_of(clusters: [Cluster], rules: Rules) -> List<Shape> {
   for at, cluster in clusters {
     invariant shapes.size == at and are_shapes_of(shapes, clusters, rules)
 
+    // If the line is too short to overflow, so is each cluster.
     proof cluster_is_limited(clusters, at)
     shapes.push(shape_of(cluster, rules))
   }

@@ -1,8 +1,8 @@
 // Proves how a line's reach depends on its least gaps, which is why a binary search makes it flush.
 
 import ./flush {
-  edges_of, ends_by, falls_short, is_kept_in, is_placed_by, is_raised, is_rightly_justified,
-  is_within_limit, least_sizes, open_gaps, tier_end, tier_start,
+  edges_of, ends_by, falls_short, is_kept_in, is_placed_by, is_rightly_justified, is_within_limit,
+  least_sizes, open_gaps, tier_end,
 }
 import ./justify { Extent }
 import ./line { Line, endless }
@@ -153,7 +153,7 @@ proof fn edges_are_exact(
 }
 
 // Only the clusters and the gaps before the edges matter, and a gap of 0 is the same as none.
-pub proof fn edges_ignore_the_rest(
+proof fn edges_ignore_the_rest(
   given: [Cluster],
   size: Int,
   count: Int,
@@ -182,20 +182,12 @@ proof fn edges_follow_gaps(given: [Cluster], count: Int, narrow: [Int], wide: [I
   if count > 0 { edges_follow_gaps(given, count - 1, narrow, wide, rules) }
 }
 
-proof fn tier_is_no_narrower(glyphs: [Glyph], box_width: Int, is_spread: Bool) {
-  require glyphs.size > 0, box_width >= solid_width(glyphs)
-  claim tier_end(glyphs, box_width, is_spread) - tier_start(glyphs, box_width, is_spread)
-    >= solid_width(glyphs)
-}
-
 // The last base starts no earlier than the gaps add up to.
 proof fn gaps_take_room(given: [Cluster], count: Int, least_gaps: [Int], rules: Rules) {
   require 0 < count <= given.size == least_gaps.size
   claim edges_of(given, count, least_gaps, rules).base_end - solid_width(given[count - 1].base)
     >= least_gaps[..count].sum()
 
-  last = given[count - 1]
-  tier_is_no_narrower(last.base, box_width_of(last), spreads_base(last, rules))
   if count > 1 { gaps_take_room(given, count - 1, least_gaps, rules) }
 }
 
@@ -205,9 +197,6 @@ pub proof fn raises_add_up(is_open: [Bool], raises: Int, count: Int) {
     0 <= count <= is_open.size,
     every at in count..is_open.size { not is_open[at] }
   claim least_sizes(is_open, raises)[..count].sum() == if is_open.has(true) { raises } else { 0 }
-
-  prove is_open[count..].count(open => open) == 0
-  prove is_open[..count].count(open => open) == is_open.count(open => open)
 
   first_raises_add_up(is_open, raises, count)
 }
@@ -228,22 +217,6 @@ proof fn first_raises_add_up(is_open: [Bool], raises: Int, count: Int) {
   if count > 0 { first_raises_add_up(is_open, raises, count - 1) }
 }
 
-proof fn raises_only_widen(is_open: [Bool], fewer: Int, more: Int) {
-  require 0 <= fewer <= more
-  claim every at in 0..is_open.size {
-    0 <= least_sizes(is_open, fewer)[at] <= least_sizes(is_open, more)[at]
-  }
-
-  if is_open.count(open => open) > 0 { rounds_only_grow(is_open.count(open => open), fewer, more) }
-}
-
-proof fn rounds_only_grow(count: Int, fewer: Int, more: Int) {
-  require count > 0, 0 <= fewer <= more
-  claim 0 <= fewer / count
-  claim fewer / count < more / count
-    or (fewer / count == more / count and fewer % count <= more % count)
-}
-
 // A raise never shortens a line, and lengthens it by one unit at most.
 pub proof fn reach_follows_raises(
   given: [Cluster],
@@ -261,7 +234,6 @@ pub proof fn reach_follows_raises(
 
   claim 0 <= growth <= if is_open.has(true) { more - fewer } else { 0 }
 
-  raises_only_widen(is_open, fewer, more)
   raises_add_up(is_open, fewer, extent.count)
   raises_add_up(is_open, more, extent.count)
   edges_follow_gaps(
@@ -373,7 +345,6 @@ pub proof fn rigid_line_stays(
       falls_short(least_sizes(is_open, raises), line.clusters, given, line_width, rules)
     }
   } by {
-    reach_follows_raises(given, extent, is_open, 0, raises, rules)
     short_reach_falls_short(
       line.clusters,
       given,
@@ -406,8 +377,6 @@ pub proof fn loose_line_stays(
     if more >= raises {
       any size in least_sizes(is_open, more) { not is_within_limit(size, rules) }
     }
-  } by {
-    raises_only_widen(is_open, raises, more)
   }
 }
 
@@ -450,5 +419,4 @@ pub proof fn raised_line_is_flush(
     rules,
   )
   fewer_raises_fall_short(plain, given, extent, is_open, raises, line_width, rules)
-  prove is_raised(line, raises, plain, given, line_width, rules)
 }

@@ -3,7 +3,6 @@
 
 import ./breaking { TooWide }
 import ./line { Line }
-import ./placed { PlacedCluster }
 import ./promises {
   all_fit_before, can_fit, covers, is_full, is_rightly_refused, is_well_placed, may_be_line,
 }
@@ -43,7 +42,6 @@ pub proof fn breaks_agree(
   if count > 0 {
     last = count - 1
     breaks_agree(lines, other_lines, last, clusters, line_width, rules, other)
-    prove last < other_lines.size
     ends_agree(lines[last], other_lines[last], clusters, line_width, rules, other)
   }
 }
@@ -78,11 +76,6 @@ pub proof fn refusal_carries_over(
 
   run = clusters[problem.start..problem.end]
   same_text_fits(clusters[problem.start..], run.size, line_width, rules, other)
-  prove every width: Int {
-    can_fit(run, run.size, width, rules) == can_fit(run, run.size, width, other)
-  } by {
-    same_text_fits(run, run.size, width, rules, other)
-  }
 }
 
 pub proof fn refusal_is_first(
@@ -102,8 +95,4 @@ pub proof fn refusal_is_first(
 proof fn same_text_fits(given: [Cluster], count: Int, width: Int, rules: Rules, other: Rules) {
   require differ_only_in_justifying(rules, other)
   claim can_fit(given, count, width, rules) == can_fit(given, count, width, other)
-
-  prove every placed: List<PlacedCluster> {
-    is_well_placed(placed, given, width, rules) == is_well_placed(placed, given, width, other)
-  }
 }
