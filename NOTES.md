@@ -1,7 +1,7 @@
 # Notes
 
 ## Open questions about the spec
-None.
+- What should happen when trimming a blank would take a reading past the line's start? The ticket moves the whole line back, but SPEC.md says that readings never hang past a line's ends. Rules 2 and 4 win for now, so a cluster moves back only until its reading starts at 0. With characters of 20, reading glyphs of 10 and a blank of 10, the word 「山」 under five glyphs starts at -5, and under six it isn't trimmed at all. A bracket that's a cluster of its own, with no reading, is always trimmed in full.
 
 ## Rules that always hold
 1. No character is lost, repeated or moved out of order, and no two base characters overlap.
@@ -10,9 +10,10 @@ None.
 4. Readings never hang past the line's ends.
 5. A reading overhangs only permitted neighbors, and by no more than the stated amount.
 6. A line breaks only where the classes allow it, unless they leave no way and the user asks for forced breaks.
-7. Text that can be set isn't refused, and no space is added that these rules, or the least sizes of a justified line's gaps, don't need.
+7. Text that can be set, if only by trimming a blank, isn't refused, and no space is added that these rules, or the least sizes of a justified line's gaps, don't need.
 8. A line that reports a spacing is exactly flush, and that spacing is within the limit. No line is left short that the rules for justifying could make flush.
 9. Justifying never changes which text is on which line, or what's refused.
+10. Nothing lies before a line's start except the blank of its first base character.
 
 ## Other rules that a user would notice
 - Text that can't be broken to fit a line is refused, and the failure says which text is at fault.
@@ -28,6 +29,13 @@ None.
 - Only the two characters beside a break decide it, even if one of them is a space.
 - A paragraph may begin or end with any character, whatever its class. An empty one has no lines.
 - Any number of characters may hang at a line's end, including the last ones of a word that's kept together with no reading. They're returned with positions, and never count toward its `width`, even if they'd fit.
+
+### Blanks
+- A class says how much of its character's start is blank. It's 0 by default, and an amount beyond the character's width counts as that width.
+- On every line, the first base character is placed that far before the line's start, with its full width, whether it stands alone or begins a word. Anywhere else, including in a reading, a blank changes nothing.
+- The second character isn't trimmed, even if the first is all blank or has no width.
+- The rest of the line moves back too, as far as its readings can without passing the line's start.
+- The room that's gained counts in filling, justifying and refusing. A line's width, and the width that a refusal asks for, are measured from the line's start.
 
 ### Justifying
 - It's off by default. When it's on, every line but the paragraph's last is justified, including one that ends in a forced break.
