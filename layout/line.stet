@@ -100,8 +100,8 @@ pub const endless = Int.max_value()
 pub data Draft { placed: List<PlacedCluster>, widths: List<Int> }
 
 // Each line is measured afresh, since a reading that could lean back in the middle of a line needs
-// room of its own at the start of one. `least_gaps` has the least space before each cluster's base,
-// and clusters past the end of it need none.
+// room of its own at the start of one. `least_gaps` has the least space before each cluster's base.
+// The first cluster needs none, and nor do those past the end of the list.
 pub fn fill(
   clusters: [Cluster],
   line_width: Int,

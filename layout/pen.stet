@@ -17,9 +17,10 @@ pub data Pen {
   reading_end: Int = 0,
   next_reading: Int = 0,  // The earliest that another reading may start.
   width: Int = 0,         // The room that the line needs if it ends here.
+  is_at_line_start: Bool = true,
 }
 
-// Moves past one more cluster, whose base is at least `least_gap` after the one before it, and
+// Moves past one more cluster, whose base is at least `least_gap` after any before it, and
 // returns where its box starts.
 pub fn Pen.advance(
   edit self,
@@ -36,6 +37,7 @@ pub fn Pen.advance(
 
   x = @earliest_start(cluster, shape, least_gap)
   last = cluster.last()
+  @is_at_line_start = false
   @base_end = x + shape.base.end
   @next_reading = max(@next_reading, @base_end - min(last.class.overhang_end, last.width))
   if cluster.has_reading() {
@@ -51,8 +53,13 @@ pub fn Pen.advance(
 
 fn Pen.earliest_start(self, cluster: Cluster, shape: Shape, least_gap: Length) -> Int {
   first = cluster.first()
-  next_base =
+  next_base = if @is_at_line_start {
+    -min(first.class.blank_start, first.width)
+  } else {
     max(@base_end + least_gap, @reading_end - min(first.class.overhang_start, first.width))
+  }
+
+  // A reading never starts before the line does, even if that leaves some of a blank untrimmed.
   x = next_base - shape.base.start
   if cluster.has_reading() { max(x, @next_reading - shape.reading.start) } else { x }
 }

@@ -7,7 +7,8 @@ import ./promises {
 import ./shape { Shape, Span }
 import ./text { Cluster, Glyph, Length, Rules, total_width }
 
-// x is the distance from the start of the line to the start of the glyph.
+// x is the distance from the start of the line to the start of the glyph. It's negative for a first
+// character whose blank was trimmed.
 pub data PlacedGlyph { text: Text, x: Int, width: Length }
 
 pub data PlacedCluster { base: List<PlacedGlyph>, reading: List<PlacedGlyph> }

@@ -26,6 +26,10 @@ pub data Class {
   // Whether justifying may widen the gap between this character and the cluster on that side.
   may_stretch_before: Bool = true,
   may_stretch_after: Bool = true,
+
+  // How much of this character's start is blank, as half of an opening bracket is. If it begins a
+  // line, that much goes before the line's start. An amount beyond its width counts as that width.
+  blank_start: Length = 0,
 }
 
 // One character as a reader sees it, with any accents. Its text is only passed through, and its

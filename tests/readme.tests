@@ -82,6 +82,7 @@ test "a character permits stretching but no overhang, and doesn't hang, unless i
     hangs_only_when_it_must: false,
     may_stretch_before: true,
     may_stretch_after: true,
+    blank_start: 0,
   }
 }
 
