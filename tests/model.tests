@@ -20,6 +20,7 @@ type Character {
   hangs_only_when_it_must: Bool = false,
   may_stretch_before: Bool = true,
   may_stretch_after: Bool = true,
+  blank_start: Small = 0,
 }
 
 type Sample { base: List<Character>, reading: List<Small>, alignment: Alignment? }
@@ -35,6 +36,7 @@ fn Character.glyph(self, text: Str) -> Glyph {
     hangs_only_when_it_must: @hangs_only_when_it_must,
     may_stretch_before: @may_stretch_before,
     may_stretch_after: @may_stretch_after,
+    blank_start: @blank_start,
   }
 
   Glyph { text, width: @width, class }
@@ -86,7 +88,11 @@ fn model_cluster(cluster: Cluster, x: Int, rules: Rules) -> PlacedCluster {
 fn is_allowed(clusters: [Cluster], placed: [PlacedCluster], rules: Rules) -> Bool {
   last = placed.size - 1
   right = placed[last]
-  if (right.base + right.reading).any(glyph => glyph.x < 0) { return false }
+  if right.reading.any(glyph => glyph.x < 0) { return false }
+  for i, glyph in right.base {
+    blank = if last == 0 and i == 0 { clusters[0].base[0].class.blank_start } else { 0 }
+    if glyph.x + min(blank, glyph.width) < 0 { return false }
+  }
 
   for at, left in reverse placed[..last] {
     for i, a in left.base {
@@ -117,9 +123,9 @@ fn is_allowed(clusters: [Cluster], placed: [PlacedCluster], rules: Rules) -> Boo
 
 fn overlap(left: PlacedGlyph, right: PlacedGlyph) -> Int { left.x + left.width - right.x }
 
-// Places clusters on a line that has no end.
+// Places clusters on a line that has no end. They slide in from further back than any blank goes.
 fn model_row(clusters: [Cluster], rules: Rules) -> List<PlacedCluster> {
-  var placed = List<PlacedCluster>(), x = 0
+  var placed = List<PlacedCluster>(), x = -10
   for cluster in clusters {
     placed.push(model_cluster(cluster, x, rules))
     while not is_allowed(clusters, placed, rules) {
@@ -384,4 +390,38 @@ test "lines of a real length are justified as the model says" {
   }
 
   expect widened > 30
+}
+
+// Gives most characters a blank, which may be wider than they are.
+fn with_blanks(edit rng: random.Rng, take samples: List<Sample>) -> List<Sample> {
+  for edit sample in samples {
+    for edit character in sample.base { character.blank_start = rng.below(6) }
+  }
+
+  samples
+}
+
+test "blanks are trimmed as the model says" {
+  var rng = random.new(1922), trimmed = 0, held_back = 0, widened = 0, refused = 0
+  for _ in 0..2000 {
+    var samples = List.filled_by(8, _ => random_sample(edit rng, max_reading: 2))
+    samples = for_justifying(edit rng, samples)
+    samples = with_blanks(edit rng, samples)
+    rules = if rng.below(2) == 0 { justifying_rules(edit rng) } else { random_rules(edit rng) }
+    lines = compare(samples, rng.below(61), rules) else {
+      refused += 1
+      continue
+    }
+
+    for line in lines {
+      first = samples[line.start].base[0]
+      x = line.clusters[0].base[0].x
+      if x >= 0 { continue }
+      if x == -min(first.blank_start, first.width) { trimmed += 1 } else { held_back += 1 }
+      if (line.spacing else 0) > 0 { widened += 1 }
+    }
+  }
+
+  // Each outcome has to be common, including a reading that leaves part of a blank untrimmed.
+  expect trimmed > 1000 and held_back > 100 and widened > 200 and refused > 400
 }
