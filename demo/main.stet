@@ -1,5 +1,6 @@
 // Sets Japanese with furigana, Chinese with pinyin and Spanish with glosses, and prints an SVG.
-// The opening of Rashomon comes last, first unjustified and then justified.
+// Then come the opening of Rashomon, first unjustified and then justified, and some of its
+// dialogue, whose opening brackets are set tight when they begin a line.
 
 import markup
 import ruby { Class, Cluster, Glyph, PlacedGlyph, Rules }
@@ -16,13 +17,22 @@ const japanese = "東京=とう|きょう の 庭=にわ で、 紫陽花=あじ
 const chinese = "床前明月光=chuáng|qián|míng|yuè|guāng ， 疑是地上霜=yí|shì|dì|shàng|shuāng 。 举头望明月=jǔ|tóu|wàng|míng|yuè ， 低头思故乡=dī|tóu|sī|gù|xiāng 。"
 const spanish = "Ayer=yesterday _ vi=I_saw _ un=a _ murciélago=bat _ y=and _ su=its _ cría=offspring _ tras=behind _ el=the _ río=river ."
 const rashomon = "ある 日=ひ の 暮方=くれ|がた の 事=こと である。 一人=ひとり の 下人=げ|にん が、 羅生門=ら|しょう|もん の 下=した で 雨=あま やみを 待=ま っていた。 広=ひろ い 門=もん の 下=した には、この 男=おとこ のほかに 誰=だれ もいない。ただ、 所々=ところどころ 丹塗=に|ぬり の 剥=は げた、 大=おお きな 円柱=まる|ばしら に、 蟋蟀=きりぎりす が 一匹=いっ|ぴき とまっている。"
+const dialogue = "「おのれ、どこへ 行=ゆ く。」「きっと、そうか。」「では、 己=おれ が 引剥=ひ|はぎ をしようと 恨=うら むまいな。」"
 
 const kana = Class { overhang_start: reading_size, overhang_end: reading_size }
+
+const opening = Class {
+  ..kana,
+  may_end_line: false,
+  may_stretch_after: false,
+  blank_start: base_size / 2,
+}
+
 const space = Class { ..kana, may_begin_line: false, may_hang: true }
 const stop = Class { ..space, hangs_only_when_it_must: true, may_stretch_before: false }
 
 table class_of(character: Char) -> Class {
-  '「'                                        => Class { ..kana, may_end_line: false }
+  '「'                                        => opening
   '」' or 'っ' or 'ゃ' or 'ゅ' or 'ょ' or '.' => Class { ..kana, may_begin_line: false }
   '、' or '。' or '，'                        => stop
   ' '                                         => space
@@ -68,6 +78,7 @@ fn main() {
     (spanish, Rules { reading_gap: reading_size }),
     (rashomon, Rules {}),
     (rashomon, Rules { is_justified: true }),
+    (dialogue, Rules { is_justified: true }),
   ]
 
   var drawn = List<Html>(), top = margin
