@@ -53,4 +53,11 @@ fn main() {
   space = cluster(max_length, Class { may_hang: true })
   hanging = justified([cluster(1), cluster(1)] + List.filled(count, space))
   if not are_flush(hanging, 1, max_length - 2) { panic("a line with a long tail isn't flush") }
+
+  // Two of these only fit on a line once the first is trimmed.
+  brackets =
+    justified(List.filled(count, cluster(3_000_000_000, Class { blank_start: max_length })))
+  if not are_flush(brackets, count / 2, max_length - 3_000_000_000) {
+    panic("trimmed lines aren't flush")
+  }
 }
