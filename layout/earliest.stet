@@ -39,7 +39,9 @@ spec fn meets_demands(
   width: Int,
 ) -> Bool {
   if not (0 <= count <= other.size <= given.size) { return false }
-  base_end = if count > 0 { base_end_of(other[count - 1]) } else { 0 }
+  if count == 0 { return pen == Pen {} and width >= 0 }
+  if pen.is_at_line_start { return false }
+  base_end = base_end_of(other[count - 1])
   pen.width <= width and pen.base_end <= base_end and every i in count..other.size {
     other[i].base.size > 0
       and pen.base_end <= other[i].base[0].x

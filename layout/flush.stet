@@ -6,7 +6,7 @@
 import ./line { Line }
 import ./placed { PlacedCluster }
 import ./promises {
-  box_width_of, end_allowance, end_of, has_no_needless_space, is_well_placed, keeps_gaps,
+  blank_of, box_width_of, end_allowance, end_of, has_no_needless_space, is_well_placed, keeps_gaps,
   room_before, solid_width, spreads_base, spreads_reading, start_allowance, start_of,
 }
 import ./text { Cluster, Glyph, Rules }
@@ -194,7 +194,12 @@ pub spec fn is_justified_as_asked(
 // cluster.
 
 // Where the last base and the last reading end, and the earliest that another reading may start.
-pub spec data Edges { base_end: Int, reading_end: Int, next_reading: Int }
+pub spec data Edges {
+  base_end: Int,
+  reading_end: Int,
+  next_reading: Int,
+  is_at_line_start: Bool = false,
+}
 
 pub spec fn tier_start(glyphs: [Glyph], box_width: Int, is_spread: Bool) -> Int {
   room_before(0, glyphs.size, box_width - solid_width(glyphs), is_spread)
@@ -207,8 +212,13 @@ pub spec fn tier_end(glyphs: [Glyph], box_width: Int, is_spread: Bool) -> Int {
 
 pub spec fn Edges.next_start(self, cluster: Cluster, least_gap: Int, rules: Rules) -> Int {
   box_width = box_width_of(cluster)
-  x = max(@base_end + least_gap, @reading_end - start_allowance(cluster.base[0]))
-    - tier_start(cluster.base, box_width, spreads_base(cluster, rules))
+  next_base = if @is_at_line_start {
+    -blank_of(cluster.base[0])
+  } else {
+    max(@base_end + least_gap, @reading_end - start_allowance(cluster.base[0]))
+  }
+
+  x = next_base - tier_start(cluster.base, box_width, spreads_base(cluster, rules))
   if cluster.reading.is_empty() { return x }
   max(x, @next_reading - tier_start(cluster.reading, box_width, spreads_reading(cluster, rules)))
 }
@@ -228,7 +238,7 @@ pub spec fn Edges.past(self, cluster: Cluster, x: Int, rules: Rules) -> Edges {
 // The edges of the first `count` clusters.
 pub spec fn edges_of(given: [Cluster], count: Int, least_gaps: [Int], rules: Rules) -> Edges {
   if not (0 < count <= given.size) {
-    return Edges { base_end: 0, reading_end: 0, next_reading: 0 }
+    return Edges { base_end: 0, reading_end: 0, next_reading: 0, is_at_line_start: true }
   }
 
   before = edges_of(given, count - 1, least_gaps, rules)

@@ -4,7 +4,7 @@ import ./bounds { cluster_is_limited, part_has_no_more_glyphs }
 import ./breaking { TooWide, earliest_end, line_end }
 import ./earliest { new_pen_wastes_nothing, step_wastes_nothing, wastes_nothing, width_is_least }
 import ./flush { edges_of, is_placed_by }
-import ./pen { Pen, bare_base_is_solid }
+import ./pen { Pen, bare_base_is_solid, only_a_blank_is_outside }
 import ./placed { PlacedCluster, PlacedGlyph, place_cluster }
 import ./promises {
   bases_of, can_fit, glyph_count, has_no_needless_space, is_exact_width, is_full, is_inside,
@@ -130,7 +130,7 @@ pub fn fill(
   var placed = List<PlacedCluster>(), widths = List<Int>(), pen = Pen {}
   proof new_pen_wastes_nothing(clusters, least_gaps, rules)
   for at, cluster in clusters {
-    invariant placed.size == at and widths.size == at
+    invariant placed.size == at and widths.size == at and pen.is_at_line_start == (at == 0)
     invariant pen.base_end >= 0 and pen.next_reading >= pen.reading_end >= 0
     invariant every i in 0..at { pen.is_past(placed[i], clusters[i], i == at - 1, rules) }
 
@@ -177,6 +177,7 @@ pub fn fill(
     proof {
       bare_base_is_solid(placed[at], cluster, pen.width, rules)
       bare_base_is_solid(placed[at], cluster, pen.width - 1, rules)
+      only_a_blank_is_outside(placed[at], cluster)
       prove is_inside(placed[at], cluster, pen.width)
     }
   }

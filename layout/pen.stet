@@ -6,7 +6,8 @@
 import ./flush { Edges }
 import ./placed { PlacedCluster }
 import ./promises {
-  end_allowance, end_of, is_aligned, is_inside, is_whole, solid_width, start_allowance, start_of,
+  blank_of, end_allowance, end_of, is_aligned, is_inside, is_whole, solid_width, start_allowance,
+  start_of,
 }
 import ./shape { Shape }
 import ./text { Cluster, Glyph, Length, Rules, total_width }
@@ -51,7 +52,8 @@ pub fn Pen.advance(
   x
 }
 
-fn Pen.earliest_start(self, cluster: Cluster, shape: Shape, least_gap: Length) -> Int {
+// Without `inline`, the prover can't show that a layout never overflows.
+inline fn Pen.earliest_start(self, cluster: Cluster, shape: Shape, least_gap: Length) -> Int {
   first = cluster.first()
   next_base = if @is_at_line_start {
     -min(first.class.blank_start, first.width)
@@ -59,8 +61,9 @@ fn Pen.earliest_start(self, cluster: Cluster, shape: Shape, least_gap: Length) -
     max(@base_end + least_gap, @reading_end - min(first.class.overhang_start, first.width))
   }
 
-  // A reading never starts before the line does, even if that leaves some of a blank untrimmed.
   x = next_base - shape.base.start
+
+  // A reading never starts before the line does, even if that leaves some of a blank untrimmed.
   if cluster.has_reading() { max(x, @next_reading - shape.reading.start) } else { x }
 }
 
@@ -72,7 +75,12 @@ fn width_without_hanging(base: [Glyph]) -> Int? {
 }
 
 pub spec fn Pen.edges(self) -> Edges {
-  Edges { base_end: @base_end, reading_end: @reading_end, next_reading: @next_reading }
+  Edges {
+    base_end: @base_end,
+    reading_end: @reading_end,
+    next_reading: @next_reading,
+    is_at_line_start: @is_at_line_start,
+  }
 }
 
 // The pen keeps whatever comes next clear of a cluster that's been placed.
@@ -110,10 +118,15 @@ pub spec fn Pen.is_just_past(
   opaque
   base_end = x + shape.base.end
   is_base_blocked = x + shape.base.start
-    <= max(before.base_end + least_gap, before.reading_end - start_allowance(cluster.base[0]))
+    <= if before.is_at_line_start {
+      -blank_of(cluster.base[0])
+    } else {
+      max(before.base_end + least_gap, before.reading_end - start_allowance(cluster.base[0]))
+    }
+
   next_reading =
     max(before.next_reading, base_end - end_allowance(cluster.base[cluster.base.size - 1]))
-  if @base_end > base_end { return false }
+  if @is_at_line_start or @base_end > base_end { return false }
   if cluster.reading.is_empty() {
     return is_base_blocked
       and @reading_end <= before.reading_end
@@ -139,8 +152,15 @@ pub proof fn bare_base_is_solid(
   line_width: Int,
   rules: Rules,
 ) {
-  require is_whole(placed, given), is_aligned(placed, given, rules), start_of(placed) >= 0
+  require is_whole(placed, given), is_aligned(placed, given, rules)
+  require start_of(placed) >= -blank_of(given.base[0])
   claim if given.reading.is_empty() {
     is_inside(placed, given, line_width) == has_room(given.base, line_width - start_of(placed))
   }
+}
+
+// A blank is no wider than its character, so the rest of a trimmed base is inside the line.
+pub proof fn only_a_blank_is_outside(placed: PlacedCluster, given: Cluster) {
+  require is_whole(placed, given), placed.base[0].x >= -blank_of(given.base[0])
+  claim every k, glyph in placed.base { -blank_of(given.base[k]) <= glyph.x }
 }

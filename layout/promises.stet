@@ -164,13 +164,16 @@ spec fn overhangs_as_permitted(placed: [PlacedCluster], given: [Cluster]) -> Boo
   }
 }
 
-// Only a base character with no reading can pass the line's end, and only if its class says so.
+pub spec fn blank_of(glyph: Glyph) -> Int { min(glyph.class.blank_start, glyph.width) }
+
+// Only a base character's blank can pass the line's start. Only a base character with no reading
+// can pass its end, and only if its class says so.
 pub spec fn is_inside(placed: PlacedCluster, given: Cluster, width: Int) -> Bool {
   if placed.base.size != given.base.size { return false }
   is_reading_inside = every glyph in placed.reading { 0 <= glyph.x and end_of(glyph) <= width }
   is_reading_inside and every k, glyph in placed.base {
     is_excused = given.reading.is_empty() and given.base[k].class.may_hang
-    0 <= glyph.x and (end_of(glyph) <= width or is_excused)
+    -blank_of(given.base[k]) <= glyph.x and (end_of(glyph) <= width or is_excused)
   }
 }
 
@@ -201,11 +204,10 @@ pub spec fn base_end_of(cluster: PlacedCluster) -> Int {
   if cluster.base.is_empty() { 0 } else { end_of(cluster.base[cluster.base.size - 1]) }
 }
 
-// Each base starts at least this far after the one before it, or after the line's start.
+// Each base starts at least this far after the one before it, if there is one.
 pub spec fn keeps_gaps(placed: [PlacedCluster], least_gaps: [Int]) -> Bool {
-  every i in 0..min(placed.size, least_gaps.size) {
-    before = if i > 0 { base_end_of(placed[i - 1]) } else { 0 }
-    placed[i].base.size > 0 and before + least_gaps[i] <= placed[i].base[0].x
+  every i in 1..min(placed.size, least_gaps.size) {
+    placed[i].base.size > 0 and base_end_of(placed[i - 1]) + least_gaps[i] <= placed[i].base[0].x
   }
 }
 

@@ -182,13 +182,14 @@ proof fn edges_follow_gaps(given: [Cluster], count: Int, narrow: [Int], wide: [I
   if count > 0 { edges_follow_gaps(given, count - 1, narrow, wide, rules) }
 }
 
-// The last base starts no earlier than the gaps add up to.
+// The last base starts no earlier than the gaps add up to, since even a trimmed first base doesn't
+// end before the line's start.
 proof fn gaps_take_room(given: [Cluster], count: Int, least_gaps: [Int], rules: Rules) {
-  require 0 < count <= given.size == least_gaps.size
+  require 1 < count <= given.size == least_gaps.size, least_gaps[0] == 0
   claim edges_of(given, count, least_gaps, rules).base_end - solid_width(given[count - 1].base)
     >= least_gaps[..count].sum()
 
-  if count > 1 { gaps_take_room(given, count - 1, least_gaps, rules) }
+  if count > 2 { gaps_take_room(given, count - 1, least_gaps, rules) }
 }
 
 // Each raise goes to exactly one gap. `count` is past all of the open ones.
@@ -262,7 +263,7 @@ pub proof fn search_has_bounds(
   reach_is_exact(plain, line_width, line_width, plain, given, extent, [], line_width, rules)
   edges_ignore_the_rest(given, given.size, extent.count, least_sizes(is_open, 0), rules)
   raises_add_up(is_open, line_width, extent.count)
-  if extent.count > 0 {
+  if extent.count > 1 {
     gaps_take_room(given, extent.count, least_sizes(is_open, line_width), rules)
   }
 }
