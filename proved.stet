@@ -29,6 +29,17 @@ pub proof fn tiers_are_legible(line: Line, given: [Cluster], line_width: Int, ru
   readings_form_a_row(line.clusters, given, line.clusters.size, line_width, rules)
 }
 
+// Trimming puts no ink in the margin. Only a line's first character can start there, and by no more
+// than its class says is blank.
+pub proof fn margin_has_no_ink(line: Line, given: [Cluster], line_width: Int, rules: Rules) {
+  require is_well_placed(line.clusters, given, line_width, rules)
+  claim every i, cluster in line.clusters {
+    every k, glyph in cluster.base {
+      glyph.x >= if i == 0 and k == 0 { -given[0].base[0].class.blank_start } else { 0 }
+    }
+  }
+}
+
 // A tier that isn't spread has no holes. One that's spread has no space that stands out, and its
 // margin is half a space, apart from rounding.
 pub proof fn spacing_is_even(

@@ -11,7 +11,7 @@ import ./layout/line as setting
 import ./layout/placed
 import ./layout/promises {
   all_fit_before, covers, has_no_needless_space, is_exact_width, is_full, is_rightly_refused,
-  is_well_placed, may_be_line,
+  is_set_tight, is_well_placed, may_be_line,
 }
 import ./layout/text
 
@@ -81,6 +81,10 @@ pub fn lay_out(clusters: [Cluster], line_width: Length, rules: Rules = Rules {})
 
   claim if succeeds {
     every line in result { is_justified_as_asked(line, clusters, line_width, rules) }
+  }
+
+  claim if succeeds {
+    every line in result { is_set_tight(line.clusters[0], clusters[line.start]) }
   }
 
   claim if fails TooWide(problem) { is_rightly_refused(clusters, problem, line_width, rules) }

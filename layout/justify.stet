@@ -10,7 +10,9 @@ import ./flush {
 import ./line { Line, endless, fill }
 import ./pen { Pen }
 import ./placed { PlacedCluster }
-import ./promises { glyph_count, is_exact_width, is_well_placed, is_whole, solid_width }
+import ./promises {
+  glyph_count, is_exact_width, is_set_tight, is_well_placed, is_whole, solid_width,
+}
 import ./raising {
   can_search, is_extent, is_first_flush, loose_line_stays, raised_line_is_flush, raises_add_up,
   reach_follows_raises, reach_of, rigid_line_stays, search_has_bounds,
@@ -30,6 +32,7 @@ pub fn justify(take line: Line, clusters: [Cluster], line_width: Length, rules: 
     is_well_placed(result.clusters, clusters, line_width, rules)
       and is_exact_width(result.clusters, clusters, result.width)
       and result.width <= line_width
+      and is_set_tight(result.clusters[0], clusters[0])
   }
 
   extent = extent_of(line.clusters, clusters, line_width)

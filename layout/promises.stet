@@ -177,6 +177,14 @@ pub spec fn is_inside(placed: PlacedCluster, given: Cluster, width: Int) -> Bool
   }
 }
 
+// A line's first cluster has all of its blank trimmed, or else its reading is at the line's start.
+pub spec fn is_set_tight(placed: PlacedCluster, given: Cluster) -> Bool {
+  opaque
+  if placed.base.is_empty() { return false }
+  placed.base[0].x == -blank_of(given.base[0])
+    or (placed.reading.size > 0 and placed.reading[0].x == 0)
+}
+
 spec fn stays_inside(placed: [PlacedCluster], given: [Cluster], width: Int) -> Bool {
   placed.size <= given.size and every i, cluster in placed { is_inside(cluster, given[i], width) }
 }

@@ -9,7 +9,8 @@ import ./line { Line, endless }
 import ./placed { PlacedCluster }
 import ./promises {
   base_end_of, box_width_of, end_of, has_no_needless_space, is_aligned, is_exact_width,
-  is_well_placed, is_whole, keeps_gaps, solid_width, spreads_base, spreads_reading, start_of,
+  is_set_tight, is_well_placed, is_whole, keeps_gaps, solid_width, spreads_base, spreads_reading,
+  start_of,
 }
 import ./text { Cluster, Glyph, Rules }
 
@@ -324,6 +325,18 @@ proof fn short_reach_falls_short(
   }
 }
 
+// No least gap moves the first cluster.
+proof fn line_stays_tight(
+  placed: [PlacedCluster],
+  given: [Cluster],
+  least_gaps: [Int],
+  rules: Rules,
+) {
+  require placed.size > 0, is_well_placed(placed, given, endless, rules)
+  require is_placed_by(placed, given, least_gaps, rules)
+  claim is_set_tight(placed[0], given[0])
+}
+
 // The last three lemmas are for the three ways in which `justify` ends.
 
 pub proof fn rigid_line_stays(
@@ -406,7 +419,9 @@ pub proof fn raised_line_is_flush(
 
   claim is_rightly_justified(line, plain, given, line_width, rules)
   claim is_well_placed(placed, given, line_width, rules) and line.width <= line_width
+  claim is_set_tight(placed[0], given[0])
 
+  line_stays_tight(placed, given, least_gaps, rules)
   reach_is_exact(placed, endless, line_width, plain, given, extent, least_gaps, line_width, rules)
   reach_is_exact(
     placed,
