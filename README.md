@@ -35,7 +35,7 @@ fn main() {
 
 A paragraph is a list of *clusters*. Each is some base characters and the reading that they share, if any, and is never split. Call `lay_out` once for each paragraph. To keep a word together with no reading, as in Latin text, give `whole_word` an empty one.
 
-Lengths are whole numbers from 0 to 2^32 - 1, in a unit that you choose, such as 1/64 of a pixel. A position is a distance from the line's start, so it serves for vertical text too.
+Lengths are whole numbers from 0 to 2^32 - 1, in a unit that you choose, such as 1/64 of a pixel. A position is a distance from the line's start, so it serves for vertical text too. It's negative for a character whose blank is trimmed.
 
 | A base character's `Class` | Default | Meaning |
 |-|-|-|
@@ -44,6 +44,7 @@ Lengths are whole numbers from 0 to 2^32 - 1, in a unit that you choose, such as
 | `may_hang` | false | Whether it may pass the line's end when it has no reading, as a space or a comma might |
 | `hangs_only_when_it_must` | false | If it may hang, whether justifying keeps it inside the line when it fits there, as with a comma |
 | `may_stretch_before`, `may_stretch_after` | true | Whether justifying may widen the gap before it, or after it |
+| `blank_start` | 0 | How much of its start is blank, and is trimmed when it begins a line, as with an opening bracket |
 
 | The paragraph's `Rules` | Default | Meaning |
 |-|-|-|
@@ -59,7 +60,7 @@ Two rules may call for care when you give out classes:
 
 A `Line` has its `width`, its `spacing` if it's justified, and its placed `clusters`, which are the paragraph's `start..end()`. If text that can't be split is wider than a line, `lay_out` fails with `TooWide`, which names the first such clusters and the width that they need. Later text may need more. That width can be too large for a length, so test it with `Length.of` before you try again with it.
 
-demo/main.stet prints an SVG of Japanese, Chinese and Spanish, and then the opening of Rashomon before and after justifying: `stet run demo/main.stet > ruby.svg`. bench/main.stet times paragraphs of a million clusters, which take under a second each, or up to about two if they're justified.
+demo/main.stet prints an SVG of Japanese, Chinese and Spanish, then the opening of Rashomon before and after justifying, and some of its dialogue with the brackets set tight: `stet run demo/main.stet > ruby.svg`. bench/main.stet times paragraphs of a million clusters, which take under a second each, or up to about two if they're justified.
 
 ## Justifying
 With `Rules { is_justified: true }`, every line but the paragraph's last is widened until it's flush, including one that ends in a forced break. Breaks and refusals stay as they are.
@@ -77,6 +78,20 @@ The tightest gaps widen first, so space that a long reading already needed count
 - **How much.** Each open gap has a *least size*, at first 0. These are raised by one unit each in turn, from the line's start, until the line is flush. Every cluster starts as early as the least sizes and the other rules allow, so a line that's already flush doesn't move.
 - **Loose lines.** A line's `spacing` is its largest least size, or 0 if it was already flush. A line that would pass `max_spacing`, or is short and has no open gap, is left as it would be unjustified. Its `spacing` is none, as it is for a last line, and for every line when justifying is off.
 
+## A blank at a line's start
+The first half of a full-width opening bracket is blank, so a line that begins with one looks indented. Give it a class such as `Class { blank_start: 10, may_end_line: false }`. Whenever it's a line's first base character, it's then placed that far before the line's start, and the rest of the line moves back with it. It keeps its full width, so draw it at its position like any other glyph.
+
+| Text | Bases | `width` |
+|-|-|-|
+| 「山」 | 「-10 山10 」30 | 50 |
+| 川「山」 | 川0 「20 山40 」60 | 80 |
+| 「山」 as one word, under five reading glyphs | 「-5 山15 」35 | 55 |
+
+- **Where.** Every line is trimmed, including the first, the last and one after a forced break. Only its first character is, whether that stands alone or begins a word. Anywhere else, a blank changes nothing.
+- **How much.** A blank beyond the character's width counts as that width. Any base character may have one, so a space that's all blank vanishes at a line's start. A space that indents a paragraph needs a class with no blank.
+- **The room is real.** It counts when lines are filled and justified, and when text is refused. A line's `width`, and the one in `TooWide`, are still measured from the line's start.
+- **Readings stay inside.** A cluster moves back only until its reading starts at 0, as in the last row. So a first character keeps some or all of its blank if its own reading reaches over that blank.
+
 ## What's proved
 layout/promises.stet and layout/flush.stet define the terms, and proved.stet has what follows from them.
 
@@ -87,17 +102,18 @@ These hold for all the lines that `lay_out` returns, justified or not:
 - A reading is centered on its base, to within one unit.
 - Within a cluster, a tier that its alignment doesn't spread has no holes. In one that's spread, the spaces differ by one unit at most, and each is twice the space before the first glyph, plus up to three units from rounding.
 - Base characters never overlap. Nor do readings, which are at least `reading_gap` apart.
-- No reading passes either end of the line. Nor does a base character, unless it has no reading and its class lets it hang.
+- No reading passes either end of the line. A base character passes the line's end only if it has no reading and its class lets it hang.
+- Only a line's first base character starts before the line does, and by no more than its blank. All of that blank is trimmed, unless its own cluster's reading already starts at 0.
 - Beyond its own base, a reading covers only the one character on each side, no more of it than its class allows, and never more than its width.
 - A line's `width` is exactly how far its glyphs reach, leaving out those that may hang.
 - `base_tier` and `reading_tier` give all of the line's glyphs, in order, at those positions.
 - A line ends where the classes allow, unless you ask for `may_force_breaks`.
 
-These compare the result with every other way to place the glyphs that keeps those rules and the same alignments:
+These compare the result with every other way to place the glyphs that keeps those rules and the same alignments, however much of a blank it trims:
 - No needless space is added to a line that reports no spacing, since no cluster could start any earlier on it.
 - Each line is full, since it couldn't have reached any later break that the classes allow.
 - A break is forced only if no legal one could have fitted on that line, earlier or later, and it comes after the last cluster that could fit.
-- A paragraph is refused only if it couldn't be set at all, whether by leaning, by hanging or by ending its lines elsewhere.
+- A paragraph is refused only if it couldn't be set at all, whether by leaning, by hanging, by trimming or by ending its lines elsewhere.
 - `TooWide` names all of the first run of clusters that can't be split and doesn't fit. Its `width` is more than the line's, and is the least that could hold them.
 
 And of justifying:

@@ -39,6 +39,18 @@ test "the table under Justifying has the lines that are returned" {
   expect show(wide.base_tier()) == "東0 京28 の56 空84" and wide.spacing == 8
 }
 
+test "the table of blanks has the lines that are returned" {
+  quote = measure("「", 20, Class { blank_start: 10, may_end_line: false }) + measure("山」", 20)
+  (text, bases, width) = each(
+    (ruby.plain(quote), "「-10 山10 」30", 50),
+    (ruby.plain(measure("川", 20) + quote), "川0 「20 山40 」60", 80),
+    (ruby.whole_word(quote, measure("やまのうえ", 10)), "「-5 山15 」35", 55),
+  )
+
+  line = ruby.lay_out(text, 100)[0]
+  expect show(line.base_tier()) == bases and line.width == width
+}
+
 test "a row of commas doesn't all hang if only the last of them may" {
   inside = Class { may_begin_line: false }
   hanging = Class { ..inside, may_hang: true }
