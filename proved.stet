@@ -103,11 +103,15 @@ pub fn justifying_moves_no_text(clusters: [Cluster], line_width: Length, rules: 
   lines = ruby.lay_out(clusters, line_width, rules) catch problem {
     proof refusal_carries_over(problem, clusters, line_width, rules, ragged)
     ragged_lines = ruby.lay_out(clusters, line_width, ragged) catch ragged_problem {
+      // Both refusals are right under both sets of rules.
       proof refusal_carries_over(ragged_problem, clusters, line_width, ragged, rules)
 
       // Each names the first text that doesn't fit, so neither can start after the other.
-      proof refusal_is_first(problem, ragged_problem, clusters, line_width, rules)
-      proof refusal_is_first(ragged_problem, problem, clusters, line_width, ragged)
+      proof {
+        refusal_is_first(problem, ragged_problem, clusters, line_width, rules)
+        refusal_is_first(ragged_problem, problem, clusters, line_width, ragged)
+      }
+
       return problem == ragged_problem
     }
 

@@ -127,8 +127,9 @@ fn extent_of(placed: [PlacedCluster], clusters: [Cluster], line_width: Length) -
       can_hang = glyph.class.may_hang and not cluster.has_reading()
       fits = index < first_outside
       if not can_hang or (glyph.class.hangs_only_when_it_must and fits) {
-        // If the whole base's width doesn't overflow, nor does the part that hangs.
         proof cluster_is_limited(clusters, at)
+
+        // If the whole base's width doesn't overflow, nor does the part that hangs.
         prove solid_width(cluster.base[index + 1..]) <= solid_width(cluster.base)
         return Extent { count: at + 1, hanging: total_width(cluster.base[index + 1..]) }
       }
