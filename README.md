@@ -100,31 +100,31 @@ layout/promises.stet and layout/flush.stet define the terms, and proved.stet has
 These hold for all the lines that `lay_out` returns, justified or not:
 - Every cluster is on exactly one line, in order, with all of its base and all of its reading. So a reading is never split, or parted from its base.
 - A reading is centered on its base, to within one unit.
-- Within a cluster, a tier that its alignment doesn't spread has no holes. In one that's spread, the spaces differ by one unit at most, and each is twice the space before the first glyph, plus up to three units from rounding.
+- A cluster's base or reading has no holes unless it's spread. If it is, its spaces are equal to within one unit, and it has half a space at each end, to within two.
 - Base characters never overlap. Nor do readings, which are at least `reading_gap` apart.
 - No reading passes either end of the line. A base character passes the line's end only if it has no reading and its class lets it hang.
 - Only a line's first base character starts before the line does, and by no more than its blank. All of that blank is trimmed, unless its own cluster's reading already starts at 0.
-- Beyond its own base, a reading covers only the one character on each side, no more of it than its class allows, and never more than its width.
-- A line's `width` is exactly how far its glyphs reach, leaving out those that may hang.
+- A reading leans over only the nearest character on each side, no further than that character's class allows, and never past it.
+- A line's `width` is exactly how far its glyphs reach, leaving out characters that may hang and have no reading.
 - `base_tier` and `reading_tier` give all of the line's glyphs, in order, at those positions.
 - A line ends where the classes allow, unless you ask for `may_force_breaks`.
 
-These compare the result with every other way to place the glyphs that keeps those rules and the same alignments, however much of a blank it trims:
+The next five say that no other layout does better. That means any other that keeps the rules above, though it may trim less of a blank, and that moves each cluster as a whole. Sliding a reading along its base, or spreading it less, might still fit more.
 - No needless space is added to a line that reports no spacing, since no cluster could start any earlier on it.
 - Each line is full, since it couldn't have reached any later break that the classes allow.
 - A break is forced only if no legal one could have fitted on that line, earlier or later, and it comes after the last cluster that could fit.
-- A paragraph is refused only if it couldn't be set at all, whether by leaning, by hanging, by trimming or by ending its lines elsewhere.
+- A paragraph is refused only if no leaning, hanging, trimming or other choice of breaks could make it fit.
 - `TooWide` names all of the first run of clusters that can't be split and doesn't fit. Its `width` is more than the line's, and is the least that could hold them.
 
 And of justifying:
 - It never changes which text is on which line, or what's refused.
 - A last line reports no spacing, and nor does any line when justifying is off.
-- A line that reports a spacing is exactly flush, and that spacing is within the limit.
-- Its spacing is its largest least size. Only open gaps are raised, their least sizes differ by one unit at most, with the larger ones first, and fewer raises would have left the line short.
-- Each of its gaps is as wide as its least size or wider, and no cluster could start any earlier and keep those sizes.
-- Any other line that was to be justified is placed as it would be unjustified, and no number of raises within the limit could have made it flush.
+- A line that reports a spacing is exactly flush at its end, and that spacing is within `max_spacing`. It can still look indented if it begins with a space that's all blank, since the gap after that space may stretch.
+- Such a line shares its space evenly. Only open gaps get a least size, and those sizes differ by one unit at most, with the larger ones first. The largest is the line's `spacing`, and no gap is narrower than its least size.
+- It takes no more space than it needs. With one raise fewer it would be short, and no cluster could start any earlier and keep the least sizes.
+- With justifying on, a line before the last is left unjustified only if raising its gaps in turn couldn't make it flush within `max_spacing`. It's then placed as if justifying were off.
 
-`lay_out` always ends, and it never panics on a paragraph of up to two billion glyphs, whatever their lengths.
+`lay_out` always ends, and it never panics on a paragraph of up to two billion glyphs, whatever their lengths, as long as memory lasts.
 
 ## What's only tested, or checked at run time
 - The examples above, the defaults for `Class` and `Rules`, the advice on commas and spaces, and the wording of `TooWide`'s message are only tested.
