@@ -47,6 +47,19 @@ pub spec fn is_flush(
     and not ends_by(placed, line_width - 1, plain, given, line_width)
 }
 
+pub spec fn takes_room(plain: PlacedCluster) -> Bool {
+  plain.reading.size > 0 or any glyph in plain.base { end_of(glyph) > 0 }
+}
+
+// The first cluster that takes room hasn't moved, and nor has anything before it. This doesn't
+// depend on which gaps are open, so it's a check on that rule too.
+pub spec fn keeps_its_start(placed: [PlacedCluster], plain: [PlacedCluster]) -> Bool {
+  opaque
+  placed.size == plain.size and every i, cluster in placed {
+    cluster == plain[i] or any earlier in 0..i { takes_room(plain[earlier]) }
+  }
+}
+
 // The gap before the cluster at this index may stretch.
 pub spec fn is_open_gap(
   at: Int,
@@ -187,6 +200,7 @@ pub spec fn is_justified_as_asked(
     plain.size == line.clusters.size
       and is_unjustified_line(plain, clusters, line.start, line_width, rules)
       and is_rightly_justified(line, plain, clusters[line.start..end], line_width, rules)
+      and keeps_its_start(line.clusters, plain)
   }
 }
 

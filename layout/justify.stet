@@ -5,7 +5,8 @@
 
 import ./bounds { cluster_is_limited }
 import ./flush {
-  edges_of, is_kept_in, is_placed_by, is_rightly_justified, least_size, least_sizes, open_gaps,
+  edges_of, is_kept_in, is_placed_by, is_rightly_justified, keeps_its_start, least_size,
+  least_sizes, open_gaps,
 }
 import ./line { Line, endless, fill }
 import ./pen { Pen }
@@ -27,6 +28,7 @@ pub fn justify(take line: Line, clusters: [Cluster], line_width: Length, rules: 
   proved require is_placed_by(line.clusters, clusters, [], rules)
   claim result.start == line.start and result.clusters.size == clusters.size
   claim is_rightly_justified(result, line.clusters, clusters, line_width, rules)
+  claim keeps_its_start(result.clusters, line.clusters)
   claim if result.spacing is none { result == line }
   claim if result.spacing is not none {
     is_well_placed(result.clusters, clusters, line_width, rules)
