@@ -14,6 +14,7 @@
 8. A line that reports a spacing is exactly flush, and that spacing is within the limit. No line is left short that the rules for justifying could make flush.
 9. Justifying never changes which text is on which line, or what's refused.
 10. Nothing lies before a line's start except the blank of its first base character.
+11. Justifying never moves the first cluster that takes room on a line, or anything before it.
 
 ## Other rules that a user would notice
 - Text that can't be broken to fit a line is refused, and the failure says which text is at fault.
@@ -42,7 +43,8 @@
 - A line is flush when the farthest glyph that counts, in either tier, ends exactly at the given line width. All readings count. Base characters count up to the last one that can't hang, or that hangs only when it must and lies wholly inside the unjustified line.
 - Saying that a character hangs only when it must doesn't let it hang. Its class has to allow that too.
 - If no glyph counts, as on a line of spaces, the line reaches 0. So it's short, unless the line width is 0.
-- A gap runs from one cluster's last base character to the next one's first. It's open if both allow stretching there, and the later one counts. Nothing changes inside a cluster.
+- A gap runs from one cluster's last base character to the next one's first. It's open if both allow stretching there, the later one counts, and some cluster before it on its line takes room. Nothing changes inside a cluster.
+- A cluster takes room if it has a reading, even one of no width, or if one of its base characters ends after the start of the unjustified line.
 - Each open gap has a least size, at first 0. These are raised by one unit each in turn, from the line's start, until the line is flush. Every cluster starts as early as the least sizes and the other rules allow.
 - A line's spacing is its largest least size, or 0 if it was already flush. A line that would pass the limit, or is short and has no open gap, stays as it would be unjustified. It reports no spacing, and nor does a last line, or any line when justifying is off.
 - A million clusters take seconds at most, however large the lengths.

@@ -71,6 +71,7 @@ pub spec fn is_open_gap(
   before = given[at - 1].base
   before[before.size - 1].class.may_stretch_after
     and given[at].base[0].class.may_stretch_before
+    and any earlier in 0..at { takes_room(plain[earlier]) }
     and any later in at..given.size {
       any k in 0..given[later].base.size { is_kept_in(plain[later], given[later], k, line_width) }
     }

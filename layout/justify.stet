@@ -38,9 +38,10 @@ pub fn justify(take line: Line, clusters: [Cluster], line_width: Length, rules: 
   }
 
   extent = extent_of(line.clusters, clusters, line_width)
+  first_with_room = line.clusters.find_where(takes_room) else clusters.size
   is_open = List.filled_by(
     clusters.size,
-    at => 0 < at < extent.count and may_stretch(clusters[at - 1], clusters[at]),
+    at => first_with_room < at < extent.count and may_stretch(clusters[at - 1], clusters[at]),
   )
 
   prove is_open == open_gaps(line.clusters, clusters, line_width)
@@ -139,6 +140,11 @@ fn extent_of(placed: [PlacedCluster], clusters: [Cluster], line_width: Length) -
   }
 
   Extent { count: 0, hanging: 0 }
+}
+
+// Until a line has a cluster that takes room, any space that's added would show as an indent.
+fn takes_room(cluster: PlacedCluster) -> Bool {
+  cluster.reading.size > 0 or cluster.base.any(glyph => glyph.x > -glyph.width)
 }
 
 fn may_stretch(before: Cluster, after: Cluster) -> Bool {

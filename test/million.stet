@@ -56,8 +56,21 @@ fn main() {
 
   // Two of these only fit on a line once the first is trimmed.
   brackets =
-    justified(List.filled(count, cluster(3_000_000_000, Class { blank_start: max_length })))
-  if not are_flush(brackets, count / 2, max_length - 3_000_000_000) {
+    justified(List.filled(count, cluster(3_000_000_000, Class { blank_start: 2_999_999_999 })))
+  if not are_flush(brackets, count / 2, max_length - 3_000_000_001) {
     panic("trimmed lines aren't flush")
+  }
+
+  // Here the first of each two vanishes, which leaves its line with no open gap.
+  vanished =
+    justified(List.filled(count, cluster(3_000_000_000, Class { blank_start: max_length })))
+  if vanished.size != count / 2
+      or vanished.any(line => line.width != 3_000_000_000 or line.spacing is not none) {
+    panic("lines that begin with a vanished space aren't left as they were")
+  }
+
+  late_start = justified(List.filled(count, cluster(0)) + [cluster(1), cluster(1)])
+  if not are_flush(late_start, 1, max_length - 2) {
+    panic("a line that begins with a long run of no width isn't flush")
   }
 }

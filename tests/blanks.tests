@@ -143,8 +143,8 @@ test "a comma that fits once the line is trimmed stays inside" {
   expect bases(plain("「山川、木"), 72, justified) == [([-10, 10, 31, 52], 51), ([0], 20)]
 }
 
-test "the gap after a space that vanishes may still stretch" {
-  expect bases(plain(" 山川草"), 44, justified) == [([-20, 2, 24], 44), ([0], 20)]
+test "the gap after a space that vanishes doesn't stretch" {
+  expect bases(plain(" 山川草"), 44, justified) == [([-20, 0, 24], 44), ([0], 20)]
 }
 
 test "a line of trimmed spaces still reaches 0" {

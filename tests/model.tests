@@ -187,7 +187,12 @@ fn model_justified(unjustified: Line, clusters: [Cluster], line_width: Int, rule
     before = clusters[at - 1].base
     may_stretch = before[before.size - 1].class.may_stretch_after
       and clusters[at].base[0].class.may_stretch_before
-    if may_stretch and counts[clusters[..at].sum(cluster => cluster.base.size)] { open.push(at) }
+    follows_something = unjustified.clusters[..at].any(
+      earlier => earlier.reading.size > 0 or earlier.base.any(glyph => glyph.x + glyph.width > 0)
+    )
+
+    is_counted = counts[clusters[..at].sum(cluster => cluster.base.size)]
+    if may_stretch and follows_something and is_counted { open.push(at) }
   }
 
   var line = copy unjustified, least = List.filled(clusters.size, 0), turn = 0
