@@ -175,6 +175,10 @@ fn model_reach(line: Line, counts: [Bool]) -> Int {
   reach
 }
 
+fn model_takes_room(unjustified: PlacedCluster) -> Bool {
+  unjustified.reading.size > 0 or unjustified.base.any(glyph => glyph.x + glyph.width > 0)
+}
+
 fn gap_before(placed: [PlacedCluster], at: Int) -> Int {
   before = placed[at - 1].base
   -overlap(before[before.size - 1], placed[at].base[0])
@@ -187,10 +191,7 @@ fn model_justified(unjustified: Line, clusters: [Cluster], line_width: Int, rule
     before = clusters[at - 1].base
     may_stretch = before[before.size - 1].class.may_stretch_after
       and clusters[at].base[0].class.may_stretch_before
-    follows_something = unjustified.clusters[..at].any(
-      earlier => earlier.reading.size > 0 or earlier.base.any(glyph => glyph.x + glyph.width > 0)
-    )
-
+    follows_something = unjustified.clusters[..at].any(model_takes_room)
     is_counted = counts[clusters[..at].sum(cluster => cluster.base.size)]
     if may_stretch and follows_something and is_counted { open.push(at) }
   }
@@ -429,4 +430,46 @@ test "blanks are trimmed as the model says" {
 
   // Each outcome has to be common, including a reading that leaves part of a blank untrimmed.
   expect trimmed > 1000 and held_back > 100 and widened > 200 and refused > 400
+}
+
+// Makes a third of the characters all blank, and gives another third no width.
+fn with_little_room(edit rng: random.Rng, take samples: List<Sample>) -> List<Sample> {
+  for edit sample in samples {
+    for edit character in sample.base {
+      match rng.below(3) {
+        0 => character.blank_start = character.width
+        1 => character.width = 0
+        else => {}
+      }
+    }
+
+    if rng.below(2) == 0 { sample.reading.clear() }
+  }
+
+  samples
+}
+
+test "lines that begin with clusters that take no room are justified as the model says" {
+  var rng = random.new(8203), after_one = 0, after_several = 0, left_short = 0
+  for _ in 0..2000 {
+    var samples = List.filled_by(12, _ => random_sample(edit rng, max_base: 2, max_reading: 2))
+    samples = for_justifying(edit rng, samples)
+    samples = with_little_room(edit rng, samples)
+    rules = justifying_rules(edit rng)
+    lines = compare(samples, rng.below(41), rules) else continue
+    for line in lines[..lines.size - 1] {
+      skipped = line.clusters.find_where(model_takes_room) else line.clusters.size
+      if skipped == 0 or line.spacing == 0 { continue }
+      if line.spacing is none {
+        left_short += 1
+      } else if skipped == 1 {
+        after_one += 1
+      } else {
+        after_several += 1
+      }
+    }
+  }
+
+  // Lines that are widened after one such cluster or several, or left short, all have to be common.
+  expect after_one > 150 and after_several > 30 and left_short > 30
 }
