@@ -67,6 +67,7 @@ pub spec fn is_open_gap(
   given: [Cluster],
   line_width: Int,
 ) -> Bool {
+  opaque
   if not (0 < at < given.size and plain.size == given.size) { return false }
   before = given[at - 1].base
   before[before.size - 1].class.may_stretch_after

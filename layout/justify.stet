@@ -16,7 +16,7 @@ import ./promises {
 }
 import ./raising {
   can_search, is_extent, is_first_flush, loose_line_stays, raised_line_is_flush, raises_add_up,
-  reach_follows_raises, reach_of, rigid_line_stays, search_has_bounds,
+  reach_follows_raises, reach_of, rigid_line_stays, search_has_bounds, start_stays_put,
 }
 import ./shape { Shape, shape_of }
 import ./text { Cluster, Length, Rules, max_length, total_width }
@@ -38,12 +38,7 @@ pub fn justify(take line: Line, clusters: [Cluster], line_width: Length, rules: 
   }
 
   extent = extent_of(line.clusters, clusters, line_width)
-  first_with_room = line.clusters.find_where(takes_room) else clusters.size
-  is_open = List.filled_by(
-    clusters.size,
-    at => first_with_room < at < extent.count and may_stretch(clusters[at - 1], clusters[at]),
-  )
-
+  is_open = find_open_gaps(line.clusters, clusters, extent)
   prove is_open == open_gaps(line.clusters, clusters, line_width)
   proof search_has_bounds(line.clusters, clusters, extent, line_width, rules)
   raises = raises_to_flush(clusters, extent, is_open, line_width, rules) else {
@@ -62,6 +57,7 @@ pub fn justify(take line: Line, clusters: [Cluster], line_width: Length, rules: 
   width = draft.widths[clusters.size - 1]
   justified = Line { start: line.start, clusters: draft.placed, width, spacing }
   proof raised_line_is_flush(justified, line.clusters, clusters, extent, raises, line_width, rules)
+  proof start_stays_put(justified.clusters, line.clusters, clusters, raises, line_width, rules)
   justified
 }
 
@@ -142,7 +138,25 @@ fn extent_of(placed: [PlacedCluster], clusters: [Cluster], line_width: Length) -
   Extent { count: 0, hanging: 0 }
 }
 
-// Until a line has a cluster that takes room, any space that's added would show as an indent.
+// Whether the gap before each cluster may stretch.
+fn find_open_gaps(placed: [PlacedCluster], clusters: [Cluster], extent: Extent) -> List<Bool> {
+  claim result.size == clusters.size
+  claim every line_width: Int {
+    if is_extent(extent, placed, clusters, line_width) {
+      result == open_gaps(placed, clusters, line_width)
+    }
+  }
+
+  claim never panics
+
+  // Any space that's added before this cluster would show as an indent.
+  first_with_room = placed.find_where(takes_room) else placed.size
+  List.filled_by(
+    clusters.size,
+    at => first_with_room < at < extent.count and may_stretch(clusters[at - 1], clusters[at]),
+  )
+}
+
 fn takes_room(cluster: PlacedCluster) -> Bool {
   cluster.reading.size > 0 or cluster.base.any(glyph => glyph.x > -glyph.width)
 }

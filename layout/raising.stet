@@ -2,7 +2,7 @@
 
 import ./flush {
   edges_of, ends_by, falls_short, is_kept_in, is_placed_by, is_rightly_justified, is_within_limit,
-  least_sizes, open_gaps, tier_end,
+  keeps_its_start, least_sizes, open_gaps, takes_room, tier_end,
 }
 import ./justify { Extent }
 import ./line { Line, endless }
@@ -158,13 +158,16 @@ proof fn edges_ignore_the_rest(
   given: [Cluster],
   size: Int,
   count: Int,
-  zeros: [Int],
+  least_gaps: [Int],
   rules: Rules,
 ) {
-  require 0 <= count <= size <= given.size, every gap in zeros { gap == 0 }
-  claim edges_of(given[..size], count, zeros, rules) == edges_of(given, count, [], rules)
+  require 0 <= count <= size <= given.size
+  require every i in 0..min(count, least_gaps.size) { least_gaps[i] == 0 }
+  claim edges_of(given[..size], count, least_gaps, rules) == edges_of(given, count, [], rules)
 
-  if count > 0 { edges_ignore_the_rest(given, size, count - 1, zeros, rules) }
+  if count > 0 {
+    edges_ignore_the_rest(given, size, count - 1, least_gaps, rules)
+  }
 }
 
 // Wider gaps move no edge back, and move none on by more than they add up to.
@@ -335,6 +338,45 @@ proof fn line_stays_tight(
   require placed.size > 0, is_well_placed(placed, given, endless, rules)
   require is_placed_by(placed, given, least_gaps, rules)
   claim is_set_tight(placed[0], given[0])
+}
+
+// Up to the first cluster that takes room, no gap is open, so none has a least size.
+pub proof fn start_stays_put(
+  placed: [PlacedCluster],
+  plain: [PlacedCluster],
+  given: [Cluster],
+  raises: Int,
+  line_width: Int,
+  rules: Rules,
+) {
+  spec least_gaps = least_sizes(open_gaps(plain, given, line_width), raises)
+
+  require placed.size == plain.size == given.size
+  require is_well_placed(plain, given, line_width, rules), is_placed_by(plain, given, [], rules)
+  require is_well_placed(placed, given, endless, rules)
+  require is_placed_by(placed, given, least_gaps, rules)
+
+  claim keeps_its_start(placed, plain)
+
+  prove every i in 0..placed.size {
+    if every earlier in 0..i { not takes_room(plain[earlier]) } { placed[i] == plain[i] }
+  } by {
+    prove every at in 0..=i { least_gaps[at] == 0 }
+    edges_ignore_the_rest(given, given.size, i, least_gaps, rules)
+    start_decides_the_rest(placed[i], plain[i], given[i], rules)
+  }
+}
+
+proof fn start_decides_the_rest(
+  placed: PlacedCluster,
+  other: PlacedCluster,
+  given: Cluster,
+  rules: Rules,
+) {
+  require is_whole(placed, given), is_aligned(placed, given, rules)
+  require is_whole(other, given), is_aligned(other, given, rules)
+  require start_of(placed) == start_of(other)
+  claim placed == other
 }
 
 // The last three lemmas are for the three ways in which `justify` ends.
