@@ -74,7 +74,8 @@ The tightest gaps widen first, so space that a long reading already needed count
 | 104 | 東0 京28 の56 空84 | 8 |
 
 - **What's flush.** The farthest glyph that *counts*, in either tier, ends exactly at the line width. All readings count. Base characters count up to the last one that can't hang, or that `hangs_only_when_it_must` and lies wholly inside the unjustified line. So a comma that fits stays inside, and a space is pushed out. The line's `width` still leaves out both.
-- **Where space goes.** A gap runs from one cluster's last base character to the next one's first. It's *open* if both allow stretching there, and the later one counts. Nothing changes inside a cluster.
+- **Where space goes.** A gap runs from one cluster's last base character to the next one's first. It's *open* if both allow stretching there, the later one counts, and something before it on its line takes room. Nothing changes inside a cluster.
+- **No indent.** A cluster *takes room* if it has a reading, or if one of its base characters ends after the start of the unjustified line. So a line that begins with a space that has vanished, or with characters of no width, isn't indented.
 - **How much.** Each open gap has a *least size*, at first 0. These are raised by one unit each in turn, from the line's start, until the line is flush. Every cluster starts as early as the least sizes and the other rules allow, so a line that's already flush doesn't move.
 - **Loose lines.** A line's `spacing` is its largest least size, or 0 if it was already flush. A line that would pass `max_spacing`, or is short and has no open gap, is left as it would be unjustified. Its `spacing` is none, as it is for a last line, and for every line when justifying is off.
 
@@ -118,8 +119,9 @@ The next five say that no other layout does better. That means any other that ke
 
 And of justifying:
 - It never changes which text is on which line, or what's refused.
+- It never moves the first cluster that takes room on a line, or anything before it.
 - A last line reports no spacing, and nor does any line when justifying is off.
-- A line that reports a spacing is exactly flush at its end, and that spacing is within `max_spacing`. It can still look indented if it begins with a space that's all blank, since the gap after that space may stretch.
+- A line that reports a spacing is exactly flush at its end, and that spacing is within `max_spacing`.
 - Such a line shares its space evenly. Only open gaps get a least size, and those sizes differ by one unit at most, with the larger ones first. The largest is the line's `spacing`, and no gap is narrower than its least size.
 - It takes no more space than it needs. With one raise fewer it would be short, and no cluster could start any earlier and keep the least sizes.
 - With justifying on, a line before the last is left unjustified only if raising its gaps in turn couldn't make it flush within `max_spacing`. It's then placed as if justifying were off.
