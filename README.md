@@ -93,6 +93,15 @@ The first half of a full-width opening bracket is blank, so a line that begins w
 - **The room is real.** It counts when lines are filled and justified, and when text is refused. A line's `width`, and the one in `TooWide`, are still measured from the line's start.
 - **Readings stay inside.** A cluster moves back only until its reading starts at 0, as in the last row. So a first character keeps some or all of its blank if its own reading reaches over that blank.
 
+## Characters of no width
+Pasted text often has a character of no width, such as a zero-width space, shown here as ∅. Width alone can't say what it's for, so it behaves as its class says. The default class treats it like any kanji, so it can:
+- **Make a flush line look short.** A line of 山川∅, justified on 70, reports a spacing because ∅ is at 70, though 川 ends at 55.
+- **Double a gap,** since the gaps on both sides of it stretch.
+- **Get a line to itself** after a comma that hangs.
+- **Let a full stop seem to begin a line,** since the line may break before ∅。.
+
+Leave such a character out, or give it `Class { may_hang: true, may_begin_line: false, may_stretch_before: false }`. A line may still break or stretch after it. So where it follows a character that forbids that, such as an opening bracket, give it that character's `may_end_line` and `may_stretch_after` too.
+
 ## What's proved
 layout/promises.stet and layout/flush.stet define the terms, and proved.stet has what follows from them.
 
@@ -129,7 +138,7 @@ And of justifying:
 `lay_out` always ends, and it never panics on a paragraph of up to two billion glyphs, whatever their lengths, as long as memory lasts.
 
 ## What's only tested, or checked at run time
-- The examples above, the defaults for `Class` and `Rules`, the advice on commas and spaces, and the wording of `TooWide`'s message are only tested.
+- The examples above, the defaults for `Class` and `Rules`, the advice on commas, spaces and characters of no width, and the wording of `TooWide`'s message are only tested.
 - As a check on the claims themselves, tests compare whole layouts and refusals with a slow model, on paragraphs of up to 120 clusters, with lines of 15 to 50 and more, long words, and long runs with no break. The model justifies by raising one gap by one unit at a time.
 - Speed and memory aren't proved. Tests lay out 300,000 glyphs within their time limit, as short lines, as one line, as one word and as a run that hangs. test/million.stet justifies a million clusters with the largest lengths.
 - A length that's out of range, an empty base, or the wrong number of readings for `per_character` is the caller's mistake. It's checked at run time and panics, and a test makes each mistake. `Length.of(n)` tests a number from outside.
