@@ -135,11 +135,12 @@ And of justifying:
 - It takes no more space than it needs. With one raise fewer it would be short, and no cluster could start any earlier and keep the least sizes.
 - With justifying on, a line before the last is left unjustified only if raising its gaps in turn couldn't make it flush within `max_spacing`. It's then placed as if justifying were off.
 
-`lay_out` always ends, and it never panics on a paragraph of up to two billion glyphs, whatever their lengths, as long as memory lasts.
+`lay_out` always ends, and it never panics on a paragraph of up to two billion glyphs, whatever their lengths, as long as memory lasts. But your own program can't use that proof. If it says `must not panic`, which covers all that it calls, `stet prove` reports it as not ready for release, even if it lays out just one glyph. Say `must only panic explicitly` instead, which forbids only accidental panics in your own code.
 
 ## What's only tested, or checked at run time
 - The examples above, the defaults for `Class` and `Rules`, the advice on commas, spaces and characters of no width, and the wording of `TooWide`'s message are only tested.
 - As a check on the claims themselves, tests compare whole layouts and refusals with a slow model, on paragraphs of up to 120 clusters, with lines of 15 to 50 and more, long words, and long runs with no break. The model justifies by raising one gap by one unit at a time.
 - Speed and memory aren't proved. Tests lay out 300,000 glyphs within their time limit, as short lines, as one line, as one word and as a run that hangs. test/million.stet justifies a million clusters with the largest lengths.
 - A length that's out of range, an empty base, or the wrong number of readings for `per_character` is the caller's mistake. It's checked at run time and panics, and a test makes each mistake. `Length.of(n)` tests a number from outside.
+- What `stet prove` says of a caller that forbids panics is tested by test/caller.sh.
 - Beyond two billion glyphs, a position could overflow. That's checked at run time, and panics.
