@@ -1,7 +1,7 @@
 # Notes
 
 ## Open questions about the spec
-- What should happen when trimming a blank would take a reading past the line's start? The ticket moves the whole line back, but SPEC.md says that readings never hang past a line's ends. Rules 2 and 4 win for now, so a cluster moves back only until its reading starts at 0. With characters of 20, reading glyphs of 10 and a blank of 10, the word 「山」 under five glyphs starts at -5, and under six it isn't trimmed at all. A bracket that's a cluster of its own, with no reading, is always trimmed in full.
+None.
 
 ## Rules that always hold
 1. No character is lost, repeated or moved out of order, and no two base characters overlap.
@@ -36,6 +36,7 @@
 - On every line, the first base character is placed that far before the line's start, with its full width, whether it stands alone or begins a word. Anywhere else, including in a reading, a blank changes nothing.
 - The second character isn't trimmed, even if the first is all blank or has no width.
 - The rest of the line moves back too, as far as its readings can without passing the line's start.
+- Readings stay inside the line and centered, so a cluster moves back only until its reading starts at 0. That goes for a short reading that's spread too, even where the word is then refused.
 - The room that's gained counts in filling, justifying and refusing. A line's width, and the width that a refusal asks for, are measured from the line's start.
 
 ### Justifying

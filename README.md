@@ -91,7 +91,8 @@ The first half of a full-width opening bracket is blank, so a line that begins w
 - **Where.** Every line is trimmed, including the first, the last and one after a forced break. Only its first character is, whether that stands alone or begins a word. Anywhere else, a blank changes nothing.
 - **How much.** A blank beyond the character's width counts as that width. Any base character may have one, so a space that's all blank vanishes at a line's start. A space that indents a paragraph needs a class with no blank.
 - **The room is real.** It counts when lines are filled and justified, and when text is refused. A line's `width`, and the one in `TooWide`, are still measured from the line's start.
-- **Readings stay inside.** A cluster moves back only until its reading starts at 0, as in the last row. So a first character keeps some or all of its blank if its own reading reaches over that blank.
+- **Readings stay inside the line, and centered.** A cluster moves back only until its reading starts at 0, as in the last row. So a first character keeps some or all of its blank if its own reading reaches over that blank.
+- **Spreading can leave less to trim.** That goes for a short reading that's spread too, even if the word is then refused. 「山」 as one word under みやま needs 55 when it's spread, so it's refused on 50. The remedy is to center that one word's reading, with `ruby.whole_word(base, reading, alignment: :center)`, and it then fits.
 
 ## Characters of no width
 Pasted text often has a character of no width, such as a zero-width space, shown here as ∅. Width alone can't say what it's for, so it behaves as its class says. The default class treats it like any kanji, so it can:

@@ -1,4 +1,5 @@
 # Reviews
+The owner has since settled questions 1 to 4 below. README.md and NOTES.md have the rules as they are now.
 
 ## 2027-01-08, after the ticket on opening brackets
 **No bug was found.**

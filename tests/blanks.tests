@@ -106,6 +106,15 @@ test "a spread reading leaves less to trim than a centered one" {
   expect readings(clusters, 100, Rules { alignment: :spread }) == [0, 20, 40]
 }
 
+test "a word that's refused when it's spread fits if it alone is centered" {
+  rules = Rules { alignment: :spread }
+  expect bases(word("「山」", "みやま"), 50, rules) fails TooWide { start: 0, end: 1, width: 55 }
+
+  centered = ruby.whole_word(measure("「山」", 20), measure("みやま", 10), alignment: :center)
+  expect bases(centered, 50, rules) == [([-10, 10, 30], 50)]
+  expect readings(centered, 50, rules) == [5, 15, 25]
+}
+
 test "a reading leans over a trimmed bracket only as far as the line's start" {
   clusters = bracket(Class { ..opening, overhang_end: 20 }) + word("志", "こころざし")
   expect bases(clusters, 50) == [([-10, 15], 50)]
