@@ -39,6 +39,8 @@ pub fn justify(take line: Line, clusters: [Cluster], line_width: Length, rules: 
 
   extent = extent_of(line.clusters, clusters, line_width)
   is_open = find_open_gaps(line.clusters, clusters, extent)
+
+  // The lemmas below speak of the gaps that the rule opens, and these are the same ones.
   prove is_open == open_gaps(line.clusters, clusters, line_width)
   proof search_has_bounds(line.clusters, clusters, extent, line_width, rules)
   raises = raises_to_flush(clusters, extent, is_open, line_width, rules) else {
@@ -126,6 +128,7 @@ fn extent_of(placed: [PlacedCluster], clusters: [Cluster], line_width: Length) -
       can_hang = glyph.class.may_hang and not cluster.has_reading()
       fits = index < first_outside
       if not can_hang or (glyph.class.hangs_only_when_it_must and fits) {
+        // If the line is too short to overflow, so is this cluster.
         proof cluster_is_limited(clusters, at)
 
         // If the whole base's width doesn't overflow, nor does the part that hangs.
