@@ -1,44 +1,7 @@
 // Justifies short paragraphs whose answers were worked out by hand.
 
-import ruby { Class, Cluster, Glyph, Length, Line, Rules }
-
-const comma = Class { may_begin_line: false, may_hang: true, hangs_only_when_it_must: true }
-
-table class_of(character: Char) -> Class {
-  'の' => Class { overhang_start: 10, overhang_end: 10 }
-  '。' => Class { may_begin_line: false }
-  ' '  => Class { may_begin_line: false, may_hang: true }
-  '、' => comma
-  else => Class {}
-}
-
-fn base(text: Str) -> List<Glyph> {
-  text.char_list().map(c => Glyph { text: "{c}", width: 20, class: class_of(c) })
-}
-
-fn plain(text: Str) -> List<Cluster> { ruby.plain(base(text)) }
-
-fn one(text: Str, class: Class) -> List<Cluster> { ruby.plain([Glyph { text, width: 20, class }]) }
-
-fn word(text: Str, reading: Str) -> List<Cluster> {
-  ruby.whole_word(base(text), reading.char_list().map(c => Glyph { text: "{c}", width: 10 }))
-}
-
-// Justifies a paragraph of two lines, and returns the first. The last has to be left alone.
-fn first_line(clusters: [Cluster], line_width: Length, rules: Rules = Rules {}) -> Line {
-  lines = ruby.lay_out(clusters, line_width, Rules { ..rules, is_justified: true })
-  unjustified = ruby.lay_out(clusters, line_width, rules)
-  expect lines.size == 2 and lines[1] == unjustified[1]
-  expect unjustified.all(line => line.spacing is none)
-  lines[0]
-}
-
-// Where each base character starts, and the line's width and spacing.
-fn bases(line: Line) -> (List<Int>, Int, Length?) {
-  (line.base_tier().map(glyph => glyph.x), line.width, line.spacing)
-}
-
-fn readings(line: Line) -> List<Int> { line.reading_tier().map(glyph => glyph.x) }
+import ruby { Class, Glyph, Rules }
+import ./helpers { base, bases, comma, first_line, hanging, justified, one, plain, readings, word }
 
 test "gaps widen in turn from the line's start" {
   expect bases(first_line(plain("山川草木花"), 85)) == ([0, 22, 44, 65], 85, 2)
@@ -66,7 +29,7 @@ test "a long reading at the line's end is what's flush, and a word doesn't stret
 }
 
 test "a reading that leans over a hanging character is what's flush" {
-  space = one(" ", Class { ..class_of(' '), overhang_start: 20 })
+  space = one(" ", Class { ..hanging, overhang_start: 20 })
   line = first_line(plain("山") + word("桜", "さくら") + space + plain("川"), 60)
   expect bases(line) == ([0, 35, 55], 60, 15) and readings(line) == [30, 40, 50]
 }
@@ -164,9 +127,8 @@ test "the limit is on least sizes, and not on the holes that readings make" {
 }
 
 test "a paragraph of one line isn't justified, and an empty one has no lines" {
-  rules = Rules { is_justified: true }
-  expect ruby.lay_out(plain("山川"), each(40, 50), rules).map(bases) == [([0, 20], 40, none)]
-  expect ruby.lay_out([], 50, rules).is_empty()
+  expect ruby.lay_out(plain("山川"), each(40, 50), justified).map(bases) == [([0, 20], 40, none)]
+  expect ruby.lay_out([], 50, justified).is_empty()
 }
 
 test "the largest lengths are justified exactly" {

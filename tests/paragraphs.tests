@@ -1,32 +1,14 @@
 // Lays out real sentences, as a user of the package would.
 
-import ruby { Class, Cluster, Glyph, Length, Rules, TooWide }
+import ruby { Class, Cluster, Glyph, Rules, TooWide }
+import ./helpers { Classes, base, hanging, plain, small, word, wrap }
 
-table class_of(character: Char) -> Class {
-  '「'         => Class { may_end_line: false }
-  '」' or '。' => Class { may_begin_line: false }
-  '、' or ' '  => Class { may_begin_line: false, may_hang: true, overhang_start: 20 }
-  'ぁ'..='ん'  => Class { overhang_start: 10, overhang_end: 10 }
-  else         => Class {}
-}
+// An opening bracket that has no blank, and only keeps a line from ending.
+const solid_brackets = Classes { opening: Class { may_end_line: false } }
 
-fn base(text: Str) -> List<Glyph> {
-  text.char_list().map(c => Glyph { text: "{c}", width: 20, class: class_of(c) })
-}
-
-fn small(text: Str) -> List<Glyph> { text.char_list().map(c => Glyph { text: "{c}", width: 10 }) }
-
-fn plain(text: Str) -> List<Cluster> { ruby.plain(base(text)) }
-
-fn word(text: Str, reading: Str) -> List<Cluster> { ruby.whole_word(base(text), small(reading)) }
-
-// Returns each line as "base/readings".
-fn wrap(clusters: [Cluster], line_width: Length, rules: Rules = Rules {}) -> List<Text> {
-  ruby.lay_out(clusters, line_width, rules)
-    .map(line => { "{text_of(line.base_tier())}/{text_of(line.reading_tier())}" })
-}
-
-fn text_of(glyphs: [ruby.PlacedGlyph]) -> Text { glyphs.map(glyph => glyph.text).join("") }
+// A comma and a space that hang freely, and that the reading before them may cover.
+const coverable = Class { ..hanging, overhang_start: 20 }
+const coverable_marks = Classes { comma: coverable, space: coverable }
 
 test "an empty paragraph has no lines" { expect wrap([], each(0, 100)).is_empty() }
 
@@ -63,38 +45,42 @@ test "a reading that would hang past the line's end moves on, though its base wo
 }
 
 test "brackets and stops keep to the text that they belong to" {
-  expect wrap(plain("あい「うえ」。お"), 60) == ["あい/", "「う/", "え」。/", "お/"]
+  expect wrap(plain("あい「うえ」。お", solid_brackets), 60) == ["あい/", "「う/", "え」。/", "お/"]
 }
 
 test "a paragraph may begin and end with any character" {
-  expect wrap(plain("。あ「"), 20) == ["。/", "あ/", "「/"]
+  expect wrap(plain("。あ「", solid_brackets), 20) == ["。/", "あ/", "「/"]
 }
 
 test "a comma hangs past the line's end, and isn't counted in its width" {
-  lines = ruby.lay_out(plain("あい、う"), 40)
+  lines = ruby.lay_out(plain("あい、う", coverable_marks), 40)
   expect lines.map(line => (line.start, line.end(), line.width)) == [(0, 3, 40), (3, 4, 20)]
   expect lines[0].base_tier().map(glyph => glyph.x) == [0, 20, 40]
 }
 
 test "a comma or a space hangs even at the end of a word that's kept together" {
-  lines = ruby.lay_out(word("sol、 ", "") + word("a b", ""), 60)
+  lines = ruby.lay_out(word("sol、 ", "", coverable_marks) + word("a b", "", coverable_marks), 60)
   expect lines.map(line => (line.start, line.end(), line.width)) == [(0, 1, 60), (1, 2, 60)]
   expect lines[0].base_tier().map(glyph => glyph.x) == [0, 20, 40, 60, 80]
 
-  expect wrap(word("a b ", ""), 59) fails TooWide { start: 0, end: 1, width: 60 }
-  expect wrap(word("sol、", "sun"), 60) fails TooWide { start: 0, end: 1, width: 80 }
+  expect wrap(word("a b ", "", coverable_marks), 59) fails TooWide { start: 0, end: 1, width: 60 }
+  expect wrap(word("sol、", "sun", coverable_marks), 60) fails TooWide {
+    start: 0,
+    end: 1,
+    width: 80,
+  }
 }
 
 test "spaces take room between words, but not at a break" {
-  clusters = word("el", "the") + plain("  ") + word("sol", "sun")
+  clusters = word("el", "the") + plain("  ", coverable_marks) + word("sol", "sun")
   expect wrap(clusters, 140) == ["el  sol/thesun"]
   expect wrap(clusters, each(60, 139)) == ["el  /the", "sol/sun"]
 }
 
 test "a reading can't follow a hanging character past the line's end" {
-  expect wrap(plain("この") + word("志", "こころざし") + plain("、"), 79)
+  expect wrap(plain("この") + word("志", "こころざし") + plain("、", coverable_marks), 79)
     == ["この/", "志、/こころざし"]
-  expect wrap(plain("あい") + word("、", "てん"), 40) == ["あ/", "い、/てん"]
+  expect wrap(plain("あい") + word("、", "てん", coverable_marks), 40) == ["あ/", "い、/てん"]
 }
 
 test "a reading that's wider than the line is refused" {
@@ -103,21 +89,25 @@ test "a reading that's wider than the line is refused" {
 }
 
 test "a refusal names all of the text that has to stay together" {
-  expect wrap(plain("あ「い」。う"), 40) fails TooWide { start: 1, end: 5, width: 80 }
+  expect wrap(plain("あ「い」。う", solid_brackets), 40) fails TooWide {
+    start: 1,
+    end: 5,
+    width: 80,
+  }
 
   problem = TooWide { start: 1, end: 5, width: 80 }
   expect "{problem}" == "clusters 1..5 can't be split, and need a line that's 80 wide"
 }
 
 test "a break is forced only where the classes allow none" {
-  expect wrap(plain("あ「い」。う"), 40, Rules { may_force_breaks: true })
+  expect wrap(plain("あ「い」。う", solid_brackets), 40, Rules { may_force_breaks: true })
     == ["あ/", "「い/", "」。/", "う/"]
 }
 
 test "a forced break never splits a word" {
-  expect wrap(plain("「") + word("紫陽花", "あじさい") + plain("」"), 40, Rules {
-    may_force_breaks: true,
-  }) fails TooWide { start: 1, end: 2, width: 60 }
+  clusters = plain("「", solid_brackets) + word("紫陽花", "あじさい") + plain("」")
+  rules = Rules { may_force_breaks: true }
+  expect wrap(clusters, 40, rules) fails TooWide { start: 1, end: 2, width: 60 }
 }
 
 test "the largest lengths don't overflow" {
@@ -140,7 +130,7 @@ test "the largest lengths don't overflow" {
 
 test "characters may hang at positions beyond the largest length" {
   most = ruby.max_length
-  comma = Glyph { text: "、", width: most, class: class_of('、') }
+  comma = Glyph { text: "、", width: most, class: coverable }
   lines = ruby.lay_out(ruby.plain([Glyph { text: "大", width: most }, comma, comma]), most)
   expect lines.map(line => line.width) == [most]
   expect lines[0].base_tier().map(glyph => glyph.x) == [0, most, 2 * most]
@@ -166,7 +156,7 @@ test "a paragraph as long as a novel is set, or refused, in full" {
 // The line's width doesn't limit how much of this text it holds, so a layout that went back over it
 // for each glyph would run out of time.
 test "a long run that takes no room is set in full" {
-  commas = plain("あい" + "、".repeat(300_000) + "」")
+  commas = plain("あい" + "、".repeat(300_000) + "」", coverable_marks)
   lines = ruby.lay_out(commas, 40, Rules { may_force_breaks: true })
   expect lines.map(line => (line.end(), line.width)) == [(1, 20), (300_002, 20), (300_003, 20)]
 
