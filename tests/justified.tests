@@ -1,7 +1,9 @@
 // Justifies short paragraphs whose answers were worked out by hand.
 
 import ruby { Class, Glyph, Rules }
-import ./helpers { base, bases, comma, first_line, hanging, justified, one, plain, readings, word }
+import ./helpers {
+  base, bases, comma, first_line, hanging, justified, long_word, one, plain, readings, small, word,
+}
 
 test "gaps widen in turn from the line's start" {
   expect bases(first_line(plain("山川草木花"), 85)) == ([0, 22, 44, 65], 85, 2)
@@ -14,6 +16,26 @@ test "a hole that a reading made only grows once the other gaps have caught up" 
 
   wide = first_line(clusters, 104)
   expect bases(wide) == ([0, 28, 56, 84], 104, 8) and readings(wide) == [0, 10, 23, 33, 43]
+}
+
+test "space that the reading gap needs counts toward its gap" {
+  clusters = ruby.per_character(base("東京"), [small("とう"), small("きょう")]) + plain("の空山")
+  rules = Rules { reading_gap: 4 }
+  expect bases(first_line(clusters, 100, rules)) == ([0, 29, 55, 80], 100, 6)
+
+  wide = first_line(clusters, 108, rules)
+  expect bases(wide) == ([0, 30, 59, 88], 108, 10) and readings(wide) == [0, 10, 25, 35, 45]
+}
+
+test "the space inside a word that's spread doesn't grow" {
+  clusters = plain("の") + word("大和", "やまとのくに") + plain("の") + long_word()
+  rules = Rules { alignment: :spread_both }
+  unjustified = ruby.lay_out(clusters, 100, rules)[0]
+  expect bases(unjustified) == ([0, 20, 50, 70], 90, none)
+  expect readings(unjustified) == [15, 25, 35, 45, 55, 65]
+
+  line = first_line(clusters, 100, rules)
+  expect bases(line) == ([0, 25, 55, 80], 100, 5) and readings(line) == [20, 30, 40, 50, 60, 70]
 }
 
 test "readings lean into gaps that have widened" {
@@ -117,6 +139,17 @@ test "a line that would pass the limit is left as it is" {
   clusters = plain("山川") + word("紫陽花", "あじさい")
   expect bases(first_line(clusters, 70, Rules { max_spacing: 30 })) == ([0, 50], 70, 30)
   expect bases(first_line(clusters, 70, Rules { max_spacing: 29 })) == ([0, 20], 40, none)
+}
+
+test "the limit applies to each line by itself, and does nothing if justifying is off" {
+  clusters = plain("山川草木花") + long_word() + plain("空山川草")
+  lines = ruby.lay_out(clusters, 70, Rules { ..justified, max_spacing: 10 })
+  expect lines.map(line => line.width) == [70, 40, 60, 70, 20]
+  expect lines.map(line => line.spacing) == [5, none, none, 5, none]
+
+  unjustified = ruby.lay_out(clusters, 70, Rules { max_spacing: 10 })
+  expect unjustified.map(line => line.width) == [60, 40, 60, 60, 20]
+  expect unjustified.all(line => line.spacing is none)
 }
 
 test "the limit is on least sizes, and not on the holes that readings make" {

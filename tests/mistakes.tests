@@ -35,5 +35,6 @@ test "a length that's out of range panics wherever it's given, and Length.of ref
   expect panics(() => { _ = Class { overhang_end: length } }) == is_mistake
   expect panics(() => { _ = Class { blank_start: length } }) == is_mistake
   expect panics(() => { _ = Rules { reading_gap: length } }) == is_mistake
+  expect panics(() => { _ = Rules { max_spacing: length } }) == is_mistake
   expect panics(() => { _ = ruby.lay_out([], length) }) == is_mistake
 }

@@ -1,7 +1,7 @@
 // Lays out real sentences, as a user of the package would.
 
 import ruby { Class, Cluster, Glyph, Rules, TooWide }
-import ./helpers { Classes, base, hanging, plain, small, word, wrap }
+import ./helpers { Classes, base, bases, hanging, long_word, plain, readings, small, word, wrap }
 
 // An opening bracket that has no blank, and only keeps a line from ending.
 const solid_brackets = Classes { opening: Class { may_end_line: false } }
@@ -30,6 +30,25 @@ test "a word that's read by character splits, and each reading follows its chara
 test "each character of a longer word gets its own reading, or none" {
   gate = ruby.per_character(base("羅生門の下"), ["ら", "しょう", "もん", "", "した"].map(small))
   expect wrap(gate, 30) == ["羅/ら", "生/しょう", "門/もん", "の/", "下/した"]
+}
+
+test "the readings of one word keep the reading gap, except at a line's ends" {
+  tokyo = ruby.per_character(base("東京"), [small("とう"), small("きょう")])
+  rules = Rules { reading_gap: 4 }
+  whole = ruby.lay_out(tokyo, 54, rules)
+  expect whole.map(bases) == [([0, 29], 54, none)] and readings(whole[0]) == [0, 10, 24, 34, 44]
+
+  split = ruby.lay_out(tokyo, 53, rules)
+  expect split.map(bases) == [([0], 20, none), ([5], 30, none)]
+  expect readings(split[1]) == [0, 10, 20]
+}
+
+test "a glyph's text comes back unchanged, even if it's rare, empty or several letters" {
+  name = [Glyph { text: "𠮷", width: 20 }, Glyph { text: "", width: 20 }]
+  line = ruby.lay_out(ruby.whole_word(name, [Glyph { text: "yoshi", width: 30 }]), 40)[0]
+  expect line.base_tier().map(glyph => glyph.text) == ["𠮷", ""]
+  expect line.reading_tier().map(glyph => glyph.text) == ["yoshi"]
+  expect bases(line) == ([0, 20], 40, none) and readings(line) == [5]
 }
 
 test "a gloss can stay solid among spread readings" {
@@ -86,6 +105,22 @@ test "a reading can't follow a hanging character past the line's end" {
 test "a reading that's wider than the line is refused" {
   clusters = plain("この") + word("志", "こころざし") + plain("を")
   expect wrap(clusters, 49) fails TooWide { start: 2, end: 3, width: 50 }
+}
+
+test "a long reading stays centered, even if sliding it would save a refusal" {
+  clusters = word("京", "きょう") + plain("っ")
+  expect wrap(clusters, 40) fails TooWide { start: 0, end: 2, width: 45 }
+
+  line = ruby.lay_out(clusters, 45)[0]
+  expect bases(line) == ([5, 25], 45, none) and readings(line) == [0, 10, 20]
+}
+
+test "later text may need more than the width that a refusal asks for" {
+  clusters = plain("山") + word("志", "こころざし") + long_word()
+  rules = Rules { is_justified: each(false, true) }
+  expect wrap(clusters, 49, rules) fails TooWide { start: 1, end: 2, width: 50 }
+  expect wrap(clusters, 50, rules) fails TooWide { start: 2, end: 3, width: 60 }
+  expect ruby.lay_out(clusters, 60, rules).map(line => line.width) == [20, 50, 60]
 }
 
 test "a refusal names all of the text that has to stay together" {
