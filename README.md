@@ -104,7 +104,7 @@ Pasted text often has a character of no width, such as a zero-width space, shown
 Leave such a character out, or give it `Class { may_hang: true, may_begin_line: false, may_stretch_before: false }`. A line may still break or stretch after it. So where it follows a character that forbids that, such as an opening bracket, give it that character's `may_end_line` and `may_stretch_after` too.
 
 ## What's proved
-layout/promises.stet and layout/flush.stet define the terms, and proved.stet has what follows from them.
+The files in promises/ define the terms, and proved.stet has what follows from them.
 
 `plain`, `per_character` and `whole_word` keep every character, in order, and give each base just the reading and the alignment that you gave it.
 

@@ -1,17 +1,20 @@
 // What follows from the claims on `lay_out`, in terms of what would harm a reader.
 
+import ./layout/bounds { glyph_count }
 import ./layout/breaking { TooWide }
-import ./layout/fitting { is_legal, tail_fits }
-import ./layout/flush { least_sizes }
+import ./layout/fitting { tail_fits }
 import ./layout/line { Line }
 import ./layout/placed { PlacedCluster, PlacedGlyph }
-import ./layout/promises {
-  bases_of, can_fit, covers, end_of, glyph_count, is_before, is_break, is_rightly_refused,
-  is_row_of, is_tier_at, is_well_placed, readings_of, room_before, solid_width,
-}
 import ./layout/raising { raises_add_up }
 import ./layout/settled { breaks_agree, refusal_carries_over, refusal_is_first }
 import ./layout/text { Cluster, Glyph, Length, Rules }
+import ./promises/justifying { least_sizes }
+import ./promises/lines { covers, is_legal }
+import ./promises/placement {
+  bases_of, end_of, is_before, is_row_of, is_tier_at, is_well_placed, readings_of, room_before,
+  solid_width,
+}
+import ./promises/refusals { is_rightly_refused }
 import ./ruby
 
 // Whoever draws a line's two tiers draws all of its text, in order, with no glyph on top of

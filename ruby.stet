@@ -5,15 +5,14 @@ pub module
 import ./layout/bounds { part_has_no_more_glyphs }
 import ./layout/breaking
 import ./layout/fitting { all_of_a_line_fits, later_text_is_ignored }
-import ./layout/flush { is_justified_as_asked }
 import ./layout/justify { justify }
 import ./layout/line as setting
 import ./layout/placed
-import ./layout/promises {
-  all_fit_before, covers, has_no_needless_space, is_exact_width, is_full, is_rightly_refused,
-  is_set_tight, is_well_placed, may_be_line,
-}
 import ./layout/text
+import ./promises/justifying { is_justified_as_asked }
+import ./promises/lines { covers, is_well_set }
+import ./promises/placement { is_set_tight }
+import ./promises/refusals { all_fit_before, is_rightly_refused }
 
 pub const max_length = text.max_length
 
@@ -113,15 +112,4 @@ pub fn lay_out(clusters: [Cluster], line_width: Length, rules: Rules = Rules {})
   }
 
   lines
-}
-
-spec fn is_well_set(line: Line, clusters: [Cluster], line_width: Int, rules: Rules) -> Bool {
-  line.start <= clusters.size
-    and is_well_placed(line.clusters, clusters[line.start..], line_width, rules)
-    and is_exact_width(line.clusters, clusters[line.start..], line.width)
-    and line.width <= line_width
-    and (line.spacing is not none
-      or has_no_needless_space(line.clusters, clusters[line.start..], [], rules))
-    and may_be_line(clusters, line.start, line.start + line.clusters.size, rules)
-    and is_full(clusters, line.start, line.start + line.clusters.size, line_width, rules)
 }

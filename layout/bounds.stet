@@ -1,7 +1,11 @@
 // Proves limits on lengths, which show that a layout's arithmetic doesn't overflow.
 
-import ./promises { glyph_count, solid_width }
-import ./text { Cluster, Glyph, max_length }
+import ../promises/placement { solid_width }
+import ./text { Cluster, max_length }
+
+pub spec fn glyph_count(clusters: [Cluster]) -> Int {
+  clusters.sum(cluster => cluster.base.size + cluster.reading.size)
+}
 
 pub proof fn part_has_no_more_glyphs(clusters: [Cluster], start: Int, end: Int) {
   require 0 <= start <= end <= clusters.size

@@ -1,6 +1,7 @@
 // Chooses where lines end.
 
-import ./promises { is_break, is_unbreakable, may_be_line, must_stay_together }
+import ../promises/lines { is_break, is_unbreakable, may_be_line }
+import ../promises/refusals { must_stay_together }
 import ./text { Cluster, Rules }
 
 // The clusters start..end have to stay together, and need a line of this width.

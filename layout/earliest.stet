@@ -1,11 +1,11 @@
 // Proves that the pen wastes no room: no other way to set a line gets ahead of it and still keeps
 // the rules.
 
-import ./pen { Pen, bare_base_is_solid }
-import ./placed { PlacedCluster }
-import ./promises {
+import ../promises/placement {
   base_end_of, can_fit, is_earliest_start, is_well_placed, keeps_gaps, start_allowance, start_of,
 }
+import ./pen { Pen, bare_base_is_solid }
+import ./placed { PlacedCluster }
 import ./shape { Shape }
 import ./text { Cluster, Rules }
 

@@ -1,18 +1,12 @@
 // Proves that text which has been set on a line can't be to blame for a refusal.
 
-import ./flush { edges_of, is_placed_by }
+import ../promises/edges { edges_of, is_placed_by }
+import ../promises/lines { is_legal }
+import ../promises/placement { can_fit, is_exact_width, is_well_placed }
+import ../promises/refusals { all_fit_before, must_stay_together }
 import ./line { Line }
 import ./placed { PlacedCluster }
-import ./promises {
-  all_fit_before, can_fit, is_break, is_exact_width, is_well_placed, must_stay_together,
-}
 import ./text { Cluster, Rules }
-
-pub spec fn is_legal(line: Line, clusters: [Cluster], line_width: Int, rules: Rules) -> Bool {
-  line.start <= clusters.size
-    and is_well_placed(line.clusters, clusters[line.start..], line_width, rules)
-    and (rules.may_force_breaks or is_break(clusters, line.start + line.clusters.size))
-}
 
 // What fits in the middle of a line would fit at the start of one.
 pub proof fn tail_fits(

@@ -3,17 +3,15 @@
 // The rule raises the open gaps' least sizes a unit at a time. A raise never shortens the line, and
 // lengthens it by one unit at most, so a binary search finds how many it takes.
 
-import ./bounds { cluster_is_limited }
-import ./flush {
-  edges_of, is_kept_in, is_placed_by, is_rightly_justified, keeps_its_start, least_size,
-  least_sizes, open_gaps,
+import ../promises/edges { edges_of, is_placed_by }
+import ../promises/justifying {
+  is_kept_in, is_rightly_justified, keeps_its_start, least_size, least_sizes, open_gaps,
 }
+import ../promises/placement { is_exact_width, is_set_tight, is_well_placed, is_whole, solid_width }
+import ./bounds { cluster_is_limited, glyph_count }
 import ./line { Line, endless, fill }
 import ./pen { Pen }
 import ./placed { PlacedCluster }
-import ./promises {
-  glyph_count, is_exact_width, is_set_tight, is_well_placed, is_whole, solid_width,
-}
 import ./raising {
   can_search, is_extent, is_first_flush, loose_line_stays, raised_line_is_flush, raises_add_up,
   reach_follows_raises, reach_of, rigid_line_stays, search_has_bounds, start_stays_put,

@@ -1,16 +1,17 @@
 // Sets clusters on one line.
 
-import ./bounds { cluster_is_limited, part_has_no_more_glyphs }
-import ./breaking { TooWide, earliest_end, line_end }
-import ./earliest { new_pen_wastes_nothing, step_wastes_nothing, wastes_nothing, width_is_least }
-import ./flush { edges_of, is_placed_by }
-import ./pen { Pen, bare_base_is_solid, only_a_blank_is_outside }
-import ./placed { PlacedCluster, PlacedGlyph, place_cluster }
-import ./promises {
-  bases_of, can_fit, glyph_count, has_no_needless_space, is_exact_width, is_full, is_inside,
-  is_rightly_refused, is_well_placed, keeps_gaps, loose_width, may_be_line, needs_width,
+import ../promises/edges { edges_of, is_placed_by }
+import ../promises/lines { is_full, may_be_line }
+import ../promises/placement {
+  bases_of, can_fit, has_no_needless_space, is_exact_width, is_inside, is_well_placed, keeps_gaps,
   readings_of,
 }
+import ../promises/refusals { is_rightly_refused, loose_width, needs_width }
+import ./bounds { cluster_is_limited, glyph_count, part_has_no_more_glyphs }
+import ./breaking { TooWide, earliest_end, line_end }
+import ./earliest { new_pen_wastes_nothing, step_wastes_nothing, wastes_nothing, width_is_least }
+import ./pen { Pen, bare_base_is_solid, only_a_blank_is_outside }
+import ./placed { PlacedCluster, PlacedGlyph, place_cluster }
 import ./shape { shape_of }
 import ./text { Cluster, Length, Rules, max_length }
 

@@ -3,12 +3,12 @@
 // Each cluster goes as early as the rules allow. So a long reading leans as far as its neighbors
 // let it, and whatever it still needs shows up as space beside its base.
 
-import ./flush { Edges }
-import ./placed { PlacedCluster }
-import ./promises {
+import ../promises/edges { Edges }
+import ../promises/placement {
   blank_of, end_allowance, end_of, is_aligned, is_inside, is_whole, solid_width, start_allowance,
   start_of,
 }
+import ./placed { PlacedCluster }
 import ./shape { Shape }
 import ./text { Cluster, Glyph, Length, Rules, total_width }
 

@@ -1,8 +1,8 @@
 // What the user gets back: glyphs with positions.
 
-import ./promises {
-  box_width_of, end_of, is_aligned, is_centered, is_row_of, is_tier_at, is_whole, room_before,
-  solid_width, spreads_base, spreads_reading, start_of,
+import ../promises/placement {
+  box_width_of, end_of, is_aligned, is_centered, is_row_of, is_tier_at, is_whole, solid_width,
+  spreads_base, spreads_reading, start_of,
 }
 import ./shape { Shape, Span }
 import ./text { Cluster, Glyph, Length, Rules, total_width }

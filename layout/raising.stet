@@ -1,18 +1,19 @@
 // Proves how a line's reach depends on its least gaps, which is why a binary search makes it flush.
 
-import ./flush {
-  edges_of, ends_by, falls_short, is_kept_in, is_placed_by, is_rightly_justified, is_within_limit,
-  keeps_its_start, least_sizes, open_gaps, takes_room, tier_end,
+import ../promises/edges { edges_of, is_placed_by, tier_end }
+import ../promises/justifying {
+  ends_by, falls_short, is_kept_in, is_rightly_justified, is_within_limit, keeps_its_start,
+  least_sizes, open_gaps, takes_room,
 }
-import ./justify { Extent }
-import ./line { Line, endless }
-import ./placed { PlacedCluster }
-import ./promises {
+import ../promises/placement {
   base_end_of, box_width_of, end_of, has_no_needless_space, is_aligned, is_exact_width,
   is_set_tight, is_well_placed, is_whole, keeps_gaps, solid_width, spreads_base, spreads_reading,
   start_of,
 }
-import ./text { Cluster, Glyph, Rules }
+import ./justify { Extent }
+import ./line { Line, endless }
+import ./placed { PlacedCluster }
+import ./text { Cluster, Rules }
 
 // The extent ends with the last character that's kept in.
 pub spec fn is_extent(

@@ -1,23 +1,15 @@
 // Proves that the promises leave only one way to break or refuse a paragraph, and that it doesn't
 // depend on the rules for justifying.
 
+import ../promises/lines { covers, ends_rightly }
+import ../promises/placement { can_fit }
+import ../promises/refusals { all_fit_before, is_rightly_refused }
 import ./breaking { TooWide }
 import ./line { Line }
-import ./promises {
-  all_fit_before, can_fit, covers, is_full, is_rightly_refused, is_well_placed, may_be_line,
-}
 import ./text { Cluster, Rules }
 
 pub spec fn differ_only_in_justifying(rules: Rules, other: Rules) -> Bool {
   rules == Rules { ..other, is_justified: rules.is_justified, max_spacing: rules.max_spacing }
-}
-
-pub spec fn ends_rightly(line: Line, clusters: [Cluster], line_width: Int, rules: Rules) -> Bool {
-  end = line.start + line.clusters.size
-  line.start < end <= clusters.size
-    and is_well_placed(line.clusters, clusters[line.start..], line_width, rules)
-    and may_be_line(clusters, line.start, end, rules)
-    and is_full(clusters, line.start, end, line_width, rules)
 }
 
 // Two layouts agree on their first `count` lines.

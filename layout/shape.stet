@@ -1,6 +1,8 @@
 // Aligns one cluster's reading with its base, without regard to its neighbors.
 
-import ./promises { box_width_of, room_before, solid_width, spreads_base, spreads_reading }
+import ../promises/placement {
+  box_width_of, room_before, solid_width, spreads_base, spreads_reading,
+}
 import ./text { Cluster, Glyph, Rules, total_width }
 
 // From the start of a tier's first glyph to the end of its last.

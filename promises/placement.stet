@@ -1,18 +1,11 @@
-// The terms that the package's claims use. They're about the glyphs that a user gets back, and call
-// none of the code that they judge.
+// Defines where glyphs may be placed, first within a cluster and then along a line.
 
-import ./breaking { TooWide }
-import ./line { Line }
-import ./placed { PlacedCluster, PlacedGlyph }
-import ./text { Cluster, Glyph, Rules }
+import ../layout/placed { PlacedCluster, PlacedGlyph }
+import ../layout/text { Cluster, Glyph, Rules }
 
 pub spec fn end_of(glyph: PlacedGlyph) -> Int { glyph.x + glyph.width }
 
 pub spec fn solid_width(glyphs: [Glyph]) -> Int { glyphs.sum(glyph => glyph.width) }
-
-pub spec fn glyph_count(clusters: [Cluster]) -> Int {
-  clusters.sum(cluster => cluster.base.size + cluster.reading.size)
-}
 
 // The placed glyphs are the given ones, in order, and none overlaps another.
 pub spec fn is_row_of(placed: [PlacedGlyph], given: [Glyph]) -> Bool {
@@ -259,91 +252,4 @@ pub spec fn has_no_needless_space(
   every i, cluster in placed {
     is_earliest_start(start_of(cluster), given, i, least_gaps, rules)
   }
-}
-
-// Each of the paragraph's first `count` clusters belongs to exactly one line, and no line is empty.
-pub spec fn covers(lines: [Line], count: Int) -> Bool {
-  next_start(lines) == count and every i, line in lines {
-    line.start == next_start(lines[..i]) and line.start < line.start + line.clusters.size <= count
-  }
-}
-
-spec fn next_start(lines: [Line]) -> Int {
-  if lines.last() is some(line) { line.start + line.clusters.size } else { 0 }
-}
-
-// A line may end just before the cluster at this index.
-pub spec fn is_break(clusters: [Cluster], at: Int) -> Bool {
-  if at <= 0 or at >= clusters.size { return at == clusters.size }
-  before = clusters[at - 1].base
-  before[before.size - 1].class.may_end_line and clusters[at].base[0].class.may_begin_line
-}
-
-pub spec fn is_unbreakable(clusters: [Cluster], start: Int, end: Int) -> Bool {
-  every at in start + 1..end { not is_break(clusters, at) }
-}
-
-pub spec fn may_be_line(clusters: [Cluster], start: Int, end: Int, rules: Rules) -> Bool {
-  is_break(clusters, end) or (rules.may_force_breaks and is_unbreakable(clusters, start, end))
-}
-
-// No later legal break could have fitted. If the break is forced, nor could one more cluster.
-pub spec fn is_full(
-  clusters: [Cluster],
-  start: Int,
-  end: Int,
-  line_width: Int,
-  rules: Rules,
-) -> Bool {
-  0 <= start <= clusters.size and every later in end + 1..=clusters.size {
-    if is_break(clusters, later) or not is_break(clusters, end) {
-      not can_fit(clusters[start..], later - start, line_width, rules)
-    }
-  }
-}
-
-pub spec fn must_stay_together(clusters: [Cluster], start: Int, end: Int, rules: Rules) -> Bool {
-  if not (0 <= start < end <= clusters.size) { return false }
-  if rules.may_force_breaks { return end == start + 1 }
-  is_unbreakable(clusters, start, end) and is_break(clusters, end)
-}
-
-// If clusters that have to stay together start before this index, they end by it too, and could fit
-// on a line of their own.
-pub spec fn all_fit_before(clusters: [Cluster], at: Int, line_width: Int, rules: Rules) -> Bool {
-  opaque
-  every start in 0..at {
-    every end in start + 1..=clusters.size {
-      if must_stay_together(clusters, start, end, rules) {
-        end <= at and can_fit(clusters[start..], end - start, line_width, rules)
-      }
-    }
-  }
-}
-
-// The room that clusters would take if nothing leaned, with a gap between each two.
-pub spec fn loose_width(clusters: [Cluster], gap: Int) -> Int {
-  clusters.sum(cluster => max(solid_width(cluster.base), solid_width(cluster.reading)) + gap) - gap
-}
-
-// A line of this width could hold all of these clusters, and no narrower one could.
-pub spec fn needs_width(clusters: [Cluster], width: Int, rules: Rules) -> Bool {
-  can_fit(clusters, clusters.size, width, rules)
-    and every narrower in 0..width { not can_fit(clusters, clusters.size, narrower, rules) }
-}
-
-// The loose width doesn't depend on the rules of placement, so it would still protect text that
-// plainly fits if one of them were made too strict.
-pub spec fn is_rightly_refused(
-  clusters: [Cluster],
-  problem: TooWide,
-  line_width: Int,
-  rules: Rules,
-) -> Bool {
-  TooWide { start, end, width } = problem
-  must_stay_together(clusters, start, end, rules)
-    and not can_fit(clusters[start..], end - start, line_width, rules)
-    and needs_width(clusters[start..end], width, rules)
-    and width > line_width
-    and loose_width(clusters[start..end], rules.reading_gap) > line_width
 }
