@@ -1,19 +1,17 @@
 // What follows from the claims on `lay_out`, in terms of what would harm a reader.
 
-import ./layout/bounds { glyph_count }
 import ./layout/breaking { TooWide }
-import ./layout/fitting { tail_fits }
 import ./layout/line { Line }
-import ./layout/placed { PlacedCluster, PlacedGlyph }
-import ./layout/raising { raises_add_up }
-import ./layout/settled { breaks_agree, refusal_carries_over, refusal_is_first }
+import ./layout/placed { PlacedGlyph }
 import ./layout/text { Cluster, Glyph, Length, Rules }
+import ./lemmas/flush_search { raises_add_up }
+import ./lemmas/overflow { glyph_count }
+import ./lemmas/same_breaks { breaks_agree, refusal_carries_over, refusal_is_first }
+import ./lemmas/set_text_fits { line_holding, tail_fits }
+import ./lemmas/tiers { bases_form_a_row, readings_form_a_row, room_grows_evenly }
 import ./promises/justifying { least_sizes }
 import ./promises/lines { covers, is_legal }
-import ./promises/placement {
-  bases_of, end_of, is_before, is_row_of, is_tier_at, is_well_placed, readings_of, room_before,
-  solid_width,
-}
+import ./promises/placement { end_of, is_row_of, is_tier_at, is_well_placed, solid_width }
 import ./promises/refusals { is_rightly_refused }
 import ./ruby
 
@@ -142,71 +140,4 @@ pub fn layout_never_panics(clusters: [Cluster], line_width: Length, rules: Rules
   claim never panics
 
   _ = ruby.lay_out(clusters, line_width, rules)
-}
-
-// The index of the line that holds a cluster, searching from the line at `from`.
-spec fn line_holding(lines: [Line], count: Int, cluster: Int, from: Int) -> Int {
-  require covers(lines, count), 0 <= from < lines.size, lines[from].start <= cluster < count
-  decreases lines.size - from
-  claim 0 <= result < lines.size
-  claim lines[result].start <= cluster < lines[result].start + lines[result].clusters.size
-
-  if cluster < lines[from].start + lines[from].clusters.size { return from }
-  line_holding(lines, count, cluster, from + 1)
-}
-
-proof fn room_grows_evenly(i: Int, j: Int, count: Int, spare: Int, is_spread: Bool) {
-  require 0 < i < count, 0 < j < count, spare >= 0
-
-  spec step = room_before(i, count, spare, is_spread) - room_before(i - 1, count, spare, is_spread)
-  spec other_step =
-    room_before(j, count, spare, is_spread) - room_before(j - 1, count, spare, is_spread)
-
-  claim step - other_step <= 1
-  claim if is_spread {
-    0 <= step - 2 * room_before(0, count, spare, is_spread) <= 3
-  } else {
-    step == 0
-  }
-}
-
-proof fn bases_form_a_row(
-  placed: [PlacedCluster],
-  given: [Cluster],
-  count: Int,
-  line_width: Int,
-  rules: Rules,
-) {
-  require is_well_placed(placed, given, line_width, rules), 0 <= count <= placed.size
-
-  spec row = bases_of(placed[..count])
-
-  claim is_row_of(row, given[..count].flat_map(cluster => cluster.base))
-  claim every later in count..placed.size { is_before(row, placed[later].base, 0) }
-
-  if count > 0 {
-    last = count - 1
-    bases_form_a_row(placed, given, last, line_width, rules)
-  }
-}
-
-proof fn readings_form_a_row(
-  placed: [PlacedCluster],
-  given: [Cluster],
-  count: Int,
-  line_width: Int,
-  rules: Rules,
-) {
-  require is_well_placed(placed, given, line_width, rules), 0 <= count <= placed.size
-
-  spec row = readings_of(placed[..count])
-
-  claim is_row_of(row, given[..count].flat_map(cluster => cluster.reading))
-  claim every later in count..placed.size { is_before(row, placed[later].reading, 0) }
-  claim every glyph in row { 0 <= glyph.x and end_of(glyph) <= line_width }
-
-  if count > 0 {
-    last = count - 1
-    readings_form_a_row(placed, given, last, line_width, rules)
-  }
 }

@@ -2,13 +2,14 @@
 
 pub module
 
-import ./layout/bounds { part_has_no_more_glyphs }
 import ./layout/breaking
-import ./layout/fitting { all_of_a_line_fits, later_text_is_ignored }
 import ./layout/justify { justify }
 import ./layout/line as setting
 import ./layout/placed
 import ./layout/text
+import ./lemmas/later_text { later_text_is_ignored }
+import ./lemmas/overflow { part_has_no_more_glyphs }
+import ./lemmas/set_text_fits { all_of_a_line_fits }
 import ./promises/justifying { is_justified_as_asked }
 import ./promises/lines { covers, is_well_set }
 import ./promises/placement { is_set_tight }

@@ -3,19 +3,21 @@
 // The rule raises the open gaps' least sizes a unit at a time. A raise never shortens the line, and
 // lengthens it by one unit at most, so a binary search finds how many it takes.
 
+import ../lemmas/flush_search {
+  can_search, is_first_flush, raises_add_up, reach_follows_raises, search_has_bounds,
+}
+import ../lemmas/justify_outcomes { loose_line_stays, raised_line_is_flush, rigid_line_stays }
+import ../lemmas/line_start { start_stays_put }
+import ../lemmas/overflow { cluster_is_limited, glyph_count }
+import ../lemmas/reach { is_extent, reach_of }
 import ../promises/edges { edges_of, is_placed_by }
 import ../promises/justifying {
   is_kept_in, is_rightly_justified, keeps_its_start, least_size, least_sizes, open_gaps,
 }
 import ../promises/placement { is_exact_width, is_set_tight, is_well_placed, is_whole, solid_width }
-import ./bounds { cluster_is_limited, glyph_count }
 import ./line { Line, endless, fill }
 import ./pen { Pen }
 import ./placed { PlacedCluster }
-import ./raising {
-  can_search, is_extent, is_first_flush, loose_line_stays, raised_line_is_flush, raises_add_up,
-  reach_follows_raises, reach_of, rigid_line_stays, search_has_bounds, start_stays_put,
-}
 import ./shape { Shape, shape_of }
 import ./text { Cluster, Length, Rules, max_length, total_width }
 

@@ -1,5 +1,10 @@
 // Sets clusters on one line.
 
+import ../lemmas/filling { bare_base_is_solid, is_past, only_a_blank_is_outside }
+import ../lemmas/no_waste {
+  new_pen_wastes_nothing, step_wastes_nothing, wastes_nothing, width_is_least,
+}
+import ../lemmas/overflow { cluster_is_limited, glyph_count, part_has_no_more_glyphs }
 import ../promises/edges { edges_of, is_placed_by }
 import ../promises/lines { is_full, may_be_line }
 import ../promises/placement {
@@ -7,10 +12,8 @@ import ../promises/placement {
   readings_of,
 }
 import ../promises/refusals { is_rightly_refused, loose_width, needs_width }
-import ./bounds { cluster_is_limited, glyph_count, part_has_no_more_glyphs }
 import ./breaking { TooWide, earliest_end, line_end }
-import ./earliest { new_pen_wastes_nothing, step_wastes_nothing, wastes_nothing, width_is_least }
-import ./pen { Pen, bare_base_is_solid, only_a_blank_is_outside }
+import ./pen { Pen }
 import ./placed { PlacedCluster, PlacedGlyph, place_cluster }
 import ./shape { shape_of }
 import ./text { Cluster, Length, Rules, max_length }
@@ -133,7 +136,7 @@ pub fn fill(
   for at, cluster in clusters {
     invariant placed.size == at and widths.size == at and pen.is_at_line_start == (at == 0)
     invariant pen.base_end >= 0 and pen.next_reading >= pen.reading_end >= 0
-    invariant every i in 0..at { pen.is_past(placed[i], clusters[i], i == at - 1, rules) }
+    invariant every i in 0..at { is_past(pen, placed[i], clusters[i], i == at - 1, rules) }
 
     // The pen is past everything that's been placed, so whatever it places next keeps the rules.
     invariant is_well_placed(placed, clusters, line_width, rules)

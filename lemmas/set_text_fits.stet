@@ -1,12 +1,10 @@
 // Proves that text which has been set on a line can't be to blame for a refusal.
 
-import ../promises/edges { edges_of, is_placed_by }
-import ../promises/lines { is_legal }
-import ../promises/placement { can_fit, is_exact_width, is_well_placed }
+import ../layout/line { Line }
+import ../layout/text { Cluster, Rules }
+import ../promises/lines { covers, is_legal }
+import ../promises/placement { can_fit, is_well_placed }
 import ../promises/refusals { all_fit_before, must_stay_together }
-import ./line { Line }
-import ./placed { PlacedCluster }
-import ./text { Cluster, Rules }
 
 // What fits in the middle of a line would fit at the start of one.
 pub proof fn tail_fits(
@@ -43,26 +41,13 @@ pub proof fn all_of_a_line_fits(line: Line, clusters: [Cluster], line_width: Int
   }
 }
 
-// A line is judged the same against its own text as against the rest of its paragraph.
-pub proof fn later_text_is_ignored(
-  placed: [PlacedCluster],
-  width: Int,
-  clusters: [Cluster],
-  start: Int,
-  line_width: Int,
-  rules: Rules,
-) {
-  require 0 <= start and start + placed.size <= clusters.size
+// The index of the line that holds a cluster, searching from the line at `from`.
+pub spec fn line_holding(lines: [Line], count: Int, cluster: Int, from: Int) -> Int {
+  require covers(lines, count), 0 <= from < lines.size, lines[from].start <= cluster < count
+  decreases lines.size - from
+  claim 0 <= result < lines.size
+  claim lines[result].start <= cluster < lines[result].start + lines[result].clusters.size
 
-  spec own = clusters[start..start + placed.size]
-  spec rest = clusters[start..]
-
-  claim is_well_placed(placed, own, line_width, rules)
-    == is_well_placed(placed, rest, line_width, rules)
-  claim is_exact_width(placed, own, width) == is_exact_width(placed, rest, width)
-  claim if is_placed_by(placed, rest, [], rules) { is_placed_by(placed, own, [], rules) }
-
-  prove every count in 0..placed.size {
-    edges_of(own, count, [], rules) == edges_of(rest, count, [], rules)
-  }
+  if cluster < lines[from].start + lines[from].clusters.size { return from }
+  line_holding(lines, count, cluster, from + 1)
 }

@@ -1,7 +1,7 @@
 // Proves limits on lengths, which show that a layout's arithmetic doesn't overflow.
 
+import ../layout/text { Cluster, max_length }
 import ../promises/placement { solid_width }
-import ./text { Cluster, max_length }
 
 pub spec fn glyph_count(clusters: [Cluster]) -> Int {
   clusters.sum(cluster => cluster.base.size + cluster.reading.size)

@@ -1,12 +1,12 @@
 // Proves that the promises leave only one way to break or refuse a paragraph, and that it doesn't
 // depend on the rules for justifying.
 
+import ../layout/breaking { TooWide }
+import ../layout/line { Line }
+import ../layout/text { Cluster, Rules }
 import ../promises/lines { covers, ends_rightly }
 import ../promises/placement { can_fit }
 import ../promises/refusals { all_fit_before, is_rightly_refused }
-import ./breaking { TooWide }
-import ./line { Line }
-import ./text { Cluster, Rules }
 
 pub spec fn differ_only_in_justifying(rules: Rules, other: Rules) -> Bool {
   rules == Rules { ..other, is_justified: rules.is_justified, max_spacing: rules.max_spacing }
