@@ -1,8 +1,7 @@
 // What follows from the claims on `lay_out`, in terms of what would harm a reader.
 
 import ./layout/breaking { TooWide }
-import ./layout/line { Line }
-import ./layout/placed { PlacedGlyph }
+import ./layout/placed { Line, PlacedGlyph }
 import ./layout/text { Cluster, Glyph, Length, Rules }
 import ./lemmas/flush_search { raises_add_up }
 import ./lemmas/overflow { glyph_count }

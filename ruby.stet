@@ -4,7 +4,7 @@ pub module
 
 import ./layout/breaking
 import ./layout/justify { justify }
-import ./layout/line as setting
+import ./layout/line { set_line }
 import ./layout/placed
 import ./layout/text
 import ./lemmas/later_text { later_text_is_ignored }
@@ -26,7 +26,7 @@ pub type Rules = text.Rules
 
 pub type PlacedGlyph = placed.PlacedGlyph
 pub type PlacedCluster = placed.PlacedCluster
-pub type Line = setting.Line
+pub type Line = placed.Line
 pub type TooWide = breaking.TooWide
 
 // Text with no readings, which may break between any two characters whose classes allow it.
@@ -97,12 +97,12 @@ pub fn lay_out(clusters: [Cluster], line_width: Length, rules: Rules = Rules {})
     // A refusal starts where its line would, so it names the first text that doesn't fit.
     invariant all_fit_before(clusters, start, line_width, rules)
 
-    var line = setting.set_line(clusters, start, line_width, rules)
+    var line = set_line(clusters, start, line_width, rules)
     proof all_of_a_line_fits(line, clusters, line_width, rules)
     end = line.end()
     if rules.is_justified and end < clusters.size {
-      spec plain = line.clusters
-      proof later_text_is_ignored(plain, line.width, clusters, start, line_width, rules)
+      spec unjustified = line.clusters
+      proof later_text_is_ignored(unjustified, line.width, clusters, start, line_width, rules)
       proof part_has_no_more_glyphs(clusters, start, end)
       line = justify(line, clusters[start..end], line_width, rules)
       proof later_text_is_ignored(line.clusters, line.width, clusters, start, line_width, rules)

@@ -15,9 +15,9 @@ import ../promises/justifying {
   is_kept_in, is_rightly_justified, keeps_its_start, least_size, least_sizes, open_gaps,
 }
 import ../promises/placement { is_exact_width, is_set_tight, is_well_placed, is_whole, solid_width }
-import ./line { Line, endless, fill }
+import ./line { endless, fill }
 import ./pen { Pen }
-import ./placed { PlacedCluster }
+import ./placed { Line, PlacedCluster }
 import ./shape { Shape, shape_of }
 import ./text { Cluster, Length, Rules, max_length, total_width }
 

@@ -8,42 +8,14 @@ import ../lemmas/overflow { cluster_is_limited, glyph_count, part_has_no_more_gl
 import ../promises/edges { edges_of, is_placed_by }
 import ../promises/lines { is_full, may_be_line }
 import ../promises/placement {
-  bases_of, can_fit, has_no_needless_space, is_exact_width, is_inside, is_well_placed, keeps_gaps,
-  readings_of,
+  can_fit, has_no_needless_space, is_exact_width, is_inside, is_well_placed, keeps_gaps,
 }
-import ../promises/refusals { is_rightly_refused, loose_width, needs_width }
+import ../promises/refusals { is_rightly_refused, needs_width, side_by_side_width }
 import ./breaking { TooWide, earliest_end, line_end }
 import ./pen { Pen }
-import ./placed { PlacedCluster, PlacedGlyph, place_cluster }
+import ./placed { Line, PlacedCluster, place_cluster }
 import ./shape { shape_of }
 import ./text { Cluster, Length, Rules, max_length }
-
-pub data Line {
-  start: Size,  // The index of the line's first cluster in its paragraph.
-  clusters: List<PlacedCluster>,
-  width: Int,  // How far the longer tier reaches, without any characters at its end that may hang.
-
-  // The largest least size that justifying gave a gap, or 0 if the line was already flush. It's
-  // none if the line isn't justified.
-  spacing: Length? = none,
-}
-
-// The index after the line's last cluster.
-pub fn Line.end(self) -> Int { @start + @clusters.size }
-
-// Every base character on the line, in order.
-pub fn Line.base_tier(self) -> List<PlacedGlyph> {
-  claim result == bases_of(@clusters)
-
-  @clusters.flat_map(cluster => cluster.base)
-}
-
-// Every glyph of every reading on the line, in order.
-pub fn Line.reading_tier(self) -> List<PlacedGlyph> {
-  claim result == readings_of(@clusters)
-
-  @clusters.flat_map(cluster => cluster.reading)
-}
 
 // Sets the longest line that can begin at start.
 pub fn set_line(clusters: [Cluster], start: Size, line_width: Length, rules: Rules) -> Line {
@@ -127,7 +99,7 @@ pub fn fill(
   claim if least_gaps.is_empty() {
     every count in result.placed.size + 1..clusters.size + 1 {
       not can_fit(clusters, count, line_width, rules)
-        and loose_width(clusters[..count], rules.reading_gap) > line_width
+        and side_by_side_width(clusters[..count], rules.reading_gap) > line_width
     }
   }
 
@@ -158,7 +130,7 @@ pub fn fill(
     invariant pen.width <= line_width
     invariant if least_gaps.is_empty() {
       max(pen.base_end, pen.next_reading)
-        <= loose_width(clusters[..at], rules.reading_gap) + rules.reading_gap
+        <= side_by_side_width(clusters[..at], rules.reading_gap) + rules.reading_gap
     }
 
     // No glyph moves the pen by more than the largest length, which keeps it from overflowing.

@@ -1,3 +1,4 @@
+import ./placed { PlacedGlyph }
 import ./text { Class, Glyph, Length }
 
 // A kanji of 20 units, under a reading of so many glyphs of 10 units.

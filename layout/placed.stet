@@ -1,8 +1,8 @@
-// What the user gets back: glyphs with positions.
+// What the user gets back: lines of glyphs with positions.
 
 import ../promises/placement {
-  box_width_of, end_of, is_aligned, is_centered, is_row_of, is_tier_at, is_whole, solid_width,
-  spreads_base, spreads_reading, start_of,
+  bases_of, box_width_of, end_of, is_aligned, is_centered, is_row_of, is_tier_at, is_whole,
+  readings_of, solid_width, spreads_base, spreads_reading, start_of,
 }
 import ./shape { Shape, Span }
 import ./text { Cluster, Glyph, Length, Rules, total_width }
@@ -12,6 +12,33 @@ import ./text { Cluster, Glyph, Length, Rules, total_width }
 pub data PlacedGlyph { text: Text, x: Int, width: Length }
 
 pub data PlacedCluster { base: List<PlacedGlyph>, reading: List<PlacedGlyph> }
+
+pub data Line {
+  start: Size,  // The index of the line's first cluster in its paragraph.
+  clusters: List<PlacedCluster>,
+  width: Int,  // How far the longer tier reaches, without any characters at its end that may hang.
+
+  // The largest least size that justifying gave a gap, or 0 if the line was already flush. It's
+  // none if the line isn't justified.
+  spacing: Length? = none,
+}
+
+// The index after the line's last cluster.
+pub fn Line.end(self) -> Int { @start + @clusters.size }
+
+// Every base character on the line, in order.
+pub fn Line.base_tier(self) -> List<PlacedGlyph> {
+  claim result == bases_of(@clusters)
+
+  @clusters.flat_map(cluster => cluster.base)
+}
+
+// Every glyph of every reading on the line, in order.
+pub fn Line.reading_tier(self) -> List<PlacedGlyph> {
+  claim result == readings_of(@clusters)
+
+  @clusters.flat_map(cluster => cluster.reading)
+}
 
 // The glyphs reach both ends of the span, in a box that starts at x, and go no further.
 pub spec fn fills(placed: [PlacedGlyph], span: Span, x: Int) -> Bool {

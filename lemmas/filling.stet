@@ -23,8 +23,8 @@ pub spec fn is_past(
   }
 
   is_past_reading and every k, glyph in placed.base {
-    is_open = is_latest and k == placed.base.size - 1
-    permitted = if is_open { end_allowance(given.base[k]) } else { 0 }
+    is_nearest = is_latest and k == placed.base.size - 1
+    permitted = if is_nearest { end_allowance(given.base[k]) } else { 0 }
     end_of(glyph) <= pen.base_end and end_of(glyph) - permitted <= pen.next_reading
   }
 }

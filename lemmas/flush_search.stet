@@ -95,20 +95,31 @@ pub proof fn reach_follows_raises(
 }
 
 pub proof fn search_has_bounds(
-  plain: [PlacedCluster],
+  unjustified: [PlacedCluster],
   given: [Cluster],
   extent: Extent,
   line_width: Int,
   rules: Rules,
 ) {
-  require line_width >= 0, is_extent(extent, plain, given, line_width)
-  require is_well_placed(plain, given, line_width, rules), is_placed_by(plain, given, [], rules)
+  require line_width >= 0, is_extent(extent, unjustified, given, line_width)
+  require is_well_placed(unjustified, given, line_width, rules),
+    is_placed_by(unjustified, given, [], rules)
 
-  spec is_open = open_gaps(plain, given, line_width)
+  spec is_open = open_gaps(unjustified, given, line_width)
 
   claim can_search(given, extent, is_open, line_width, rules)
 
-  reach_is_exact(plain, line_width, line_width, plain, given, extent, [], line_width, rules)
+  reach_is_exact(
+    unjustified,
+    line_width,
+    line_width,
+    unjustified,
+    given,
+    extent,
+    [],
+    line_width,
+    rules,
+  )
   edges_ignore_the_rest(given, given.size, extent.count, least_sizes(is_open, 0), rules)
   raises_add_up(is_open, line_width, extent.count)
   if extent.count > 1 {

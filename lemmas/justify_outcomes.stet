@@ -2,8 +2,8 @@
 // open gap, would need too much spacing, or is made flush.
 
 import ../layout/justify { Extent }
-import ../layout/line { Line, endless }
-import ../layout/placed { PlacedCluster }
+import ../layout/line { endless }
+import ../layout/placed { Line, PlacedCluster }
 import ../layout/text { Cluster, Rules }
 import ../promises/edges { is_placed_by }
 import ../promises/justifying {
@@ -73,18 +73,18 @@ pub proof fn loose_line_stays(
 
 pub proof fn raised_line_is_flush(
   line: Line,
-  plain: [PlacedCluster],
+  unjustified: [PlacedCluster],
   given: [Cluster],
   extent: Extent,
   raises: Int,
   line_width: Int,
   rules: Rules,
 ) {
-  spec is_open = open_gaps(plain, given, line_width)
+  spec is_open = open_gaps(unjustified, given, line_width)
   spec least_gaps = least_sizes(is_open, raises)
   spec placed = line.clusters
 
-  require is_extent(extent, plain, given, line_width), placed.size == given.size
+  require is_extent(extent, unjustified, given, line_width), placed.size == given.size
   require is_first_flush(raises, given, extent, is_open, line_width, rules)
   require line.spacing is some(spacing)
     and is_within_limit(spacing, rules)
@@ -94,28 +94,30 @@ pub proof fn raised_line_is_flush(
   require keeps_gaps(placed, least_gaps), has_no_needless_space(placed, given, least_gaps, rules)
   require is_placed_by(placed, given, least_gaps, rules)
 
-  claim is_rightly_justified(line, plain, given, line_width, rules)
+  claim is_rightly_justified(line, unjustified, given, line_width, rules)
   claim is_well_placed(placed, given, line_width, rules) and line.width <= line_width
   claim is_set_tight(placed[0], given[0])
 
   line_stays_tight(placed, given, least_gaps, rules)
-  reach_is_exact(placed, endless, line_width, plain, given, extent, least_gaps, line_width, rules)
+  reach_is_exact(
+    placed, endless, line_width, unjustified, given, extent, least_gaps, line_width, rules,
+  )
   reach_is_exact(
     placed,
     endless,
     line_width - 1,
-    plain,
+    unjustified,
     given,
     extent,
     least_gaps,
     line_width,
     rules,
   )
-  fewer_raises_fall_short(plain, given, extent, is_open, raises, line_width, rules)
+  fewer_raises_fall_short(unjustified, given, extent, is_open, raises, line_width, rules)
 }
 
 proof fn fewer_raises_fall_short(
-  plain: [PlacedCluster],
+  unjustified: [PlacedCluster],
   given: [Cluster],
   extent: Extent,
   is_open: [Bool],
@@ -123,36 +125,43 @@ proof fn fewer_raises_fall_short(
   line_width: Int,
   rules: Rules,
 ) {
-  require is_extent(extent, plain, given, line_width), is_open.size == given.size
+  require is_extent(extent, unjustified, given, line_width), is_open.size == given.size
   require every at in extent.count..is_open.size { not is_open[at] }
   require raises == 0
     or reach_of(given, extent, least_sizes(is_open, raises - 1), rules) < line_width
   claim every fewer in 0..raises {
-    falls_short(least_sizes(is_open, fewer), plain, given, line_width, rules)
+    falls_short(least_sizes(is_open, fewer), unjustified, given, line_width, rules)
   } by {
     reach_follows_raises(given, extent, is_open, fewer, raises - 1, rules)
-    short_reach_falls_short(plain, given, extent, least_sizes(is_open, fewer), line_width, rules)
+    short_reach_falls_short(
+      unjustified,
+      given,
+      extent,
+      least_sizes(is_open, fewer),
+      line_width,
+      rules,
+    )
   }
 }
 
 proof fn short_reach_falls_short(
-  plain: [PlacedCluster],
+  unjustified: [PlacedCluster],
   given: [Cluster],
   extent: Extent,
   least_gaps: [Int],
   line_width: Int,
   rules: Rules,
 ) {
-  require is_extent(extent, plain, given, line_width),
+  require is_extent(extent, unjustified, given, line_width),
     reach_of(given, extent, least_gaps, rules) < line_width
-  claim falls_short(least_gaps, plain, given, line_width, rules)
+  claim falls_short(least_gaps, unjustified, given, line_width, rules)
 
   prove every other: List<PlacedCluster> {
     every width: Int {
       if other.size == given.size
           and is_well_placed(other, given, width, rules)
           and is_placed_by(other, given, least_gaps, rules) {
-        ends_by(other, line_width - 1, plain, given, line_width)
+        ends_by(other, line_width - 1, unjustified, given, line_width)
       }
     }
   } by {
@@ -160,7 +169,7 @@ proof fn short_reach_falls_short(
       other,
       width,
       line_width - 1,
-      plain,
+      unjustified,
       given,
       extent,
       least_gaps,

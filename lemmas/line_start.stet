@@ -23,27 +23,30 @@ pub proof fn line_stays_tight(
 // Up to the first cluster that takes room, no gap is open, so none has a least size.
 pub proof fn start_stays_put(
   placed: [PlacedCluster],
-  plain: [PlacedCluster],
+  unjustified: [PlacedCluster],
   given: [Cluster],
   raises: Int,
   line_width: Int,
   rules: Rules,
 ) {
-  spec least_gaps = least_sizes(open_gaps(plain, given, line_width), raises)
+  spec least_gaps = least_sizes(open_gaps(unjustified, given, line_width), raises)
 
-  require placed.size == plain.size == given.size
-  require is_well_placed(plain, given, line_width, rules), is_placed_by(plain, given, [], rules)
+  require placed.size == unjustified.size == given.size
+  require is_well_placed(unjustified, given, line_width, rules),
+    is_placed_by(unjustified, given, [], rules)
   require is_well_placed(placed, given, endless, rules)
   require is_placed_by(placed, given, least_gaps, rules)
 
-  claim keeps_its_start(placed, plain)
+  claim keeps_its_start(placed, unjustified)
 
   prove every i in 0..placed.size {
-    if every earlier in 0..i { not takes_room(plain[earlier]) } { placed[i] == plain[i] }
+    if every earlier in 0..i { not takes_room(unjustified[earlier]) } {
+      placed[i] == unjustified[i]
+    }
   } by {
     prove every at in 0..=i { least_gaps[at] == 0 }
     edges_ignore_the_rest(given, given.size, i, least_gaps, rules)
-    start_decides_the_rest(placed[i], plain[i], given[i], rules)
+    start_decides_the_rest(placed[i], unjustified[i], given[i], rules)
   }
 }
 

@@ -2,7 +2,7 @@
 // depend on the rules for justifying.
 
 import ../layout/breaking { TooWide }
-import ../layout/line { Line }
+import ../layout/placed { Line }
 import ../layout/text { Cluster, Rules }
 import ../promises/lines { covers, ends_rightly }
 import ../promises/placement { can_fit }

@@ -1,6 +1,6 @@
 // Proves that text which has been set on a line can't be to blame for a refusal.
 
-import ../layout/line { Line }
+import ../layout/placed { Line }
 import ../layout/text { Cluster, Rules }
 import ../promises/lines { covers, is_legal }
 import ../promises/placement { can_fit, is_well_placed }

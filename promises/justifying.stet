@@ -1,19 +1,23 @@
 // Defines what's promised of a justified line.
 //
-// `given` is the text of one line, and `plain` is that line as it's set without justifying.
+// `given` is the text of one line, and `unjustified` is that line before any gap is raised.
 
-import ../layout/line { Line }
-import ../layout/placed { PlacedCluster }
+import ../layout/placed { Line, PlacedCluster }
 import ../layout/text { Cluster, Rules }
 import ./edges { is_placed_by }
 import ./placement { end_of, has_no_needless_space, is_well_placed, keeps_gaps }
 
 // The base character at this index can't hang, or hangs only when it must and didn't have to. The
 // characters before it count too, but they can't end any later than it does.
-pub spec fn is_kept_in(plain: PlacedCluster, given: Cluster, k: Int, line_width: Int) -> Bool {
+pub spec fn is_kept_in(
+  unjustified: PlacedCluster,
+  given: Cluster,
+  k: Int,
+  line_width: Int,
+) -> Bool {
   if not (0 <= k < given.base.size) { return false }
   class = given.base[k].class
-  fits = k < plain.base.size and end_of(plain.base[k]) <= line_width
+  fits = k < unjustified.base.size and end_of(unjustified.base[k]) <= line_width
   given.reading.size > 0 or not class.may_hang or (class.hangs_only_when_it_must and fits)
 }
 
@@ -21,14 +25,14 @@ pub spec fn is_kept_in(plain: PlacedCluster, given: Cluster, k: Int, line_width:
 pub spec fn ends_by(
   placed: [PlacedCluster],
   end: Int,
-  plain: [PlacedCluster],
+  unjustified: [PlacedCluster],
   given: [Cluster],
   line_width: Int,
 ) -> Bool {
-  end >= 0 and placed.size == plain.size == given.size and every i, cluster in placed {
+  end >= 0 and placed.size == unjustified.size == given.size and every i, cluster in placed {
     is_reading_in = every glyph in cluster.reading { end_of(glyph) <= end }
     is_reading_in and every k, glyph in cluster.base {
-      end_of(glyph) <= end or not is_kept_in(plain[i], given[i], k, line_width)
+      end_of(glyph) <= end or not is_kept_in(unjustified[i], given[i], k, line_width)
     }
   }
 }
@@ -36,52 +40,54 @@ pub spec fn ends_by(
 // The farthest glyph that counts ends exactly at the line width.
 pub spec fn is_flush(
   placed: [PlacedCluster],
-  plain: [PlacedCluster],
+  unjustified: [PlacedCluster],
   given: [Cluster],
   line_width: Int,
 ) -> Bool {
-  ends_by(placed, line_width, plain, given, line_width)
-    and not ends_by(placed, line_width - 1, plain, given, line_width)
+  ends_by(placed, line_width, unjustified, given, line_width)
+    and not ends_by(placed, line_width - 1, unjustified, given, line_width)
 }
 
-pub spec fn takes_room(plain: PlacedCluster) -> Bool {
-  plain.reading.size > 0 or any glyph in plain.base { end_of(glyph) > 0 }
+pub spec fn takes_room(unjustified: PlacedCluster) -> Bool {
+  unjustified.reading.size > 0 or any glyph in unjustified.base { end_of(glyph) > 0 }
 }
 
 // The first cluster that takes room hasn't moved, and nor has anything before it. This doesn't
 // depend on which gaps are open, so it's a check on that rule too.
-pub spec fn keeps_its_start(placed: [PlacedCluster], plain: [PlacedCluster]) -> Bool {
+pub spec fn keeps_its_start(placed: [PlacedCluster], unjustified: [PlacedCluster]) -> Bool {
   opaque
-  placed.size == plain.size and every i, cluster in placed {
-    cluster == plain[i] or any earlier in 0..i { takes_room(plain[earlier]) }
+  placed.size == unjustified.size and every i, cluster in placed {
+    cluster == unjustified[i] or any earlier in 0..i { takes_room(unjustified[earlier]) }
   }
 }
 
 // The gap before the cluster at this index may stretch.
 pub spec fn is_open_gap(
   at: Int,
-  plain: [PlacedCluster],
+  unjustified: [PlacedCluster],
   given: [Cluster],
   line_width: Int,
 ) -> Bool {
   opaque
-  if not (0 < at < given.size and plain.size == given.size) { return false }
+  if not (0 < at < given.size and unjustified.size == given.size) { return false }
   before = given[at - 1].base
   before[before.size - 1].class.may_stretch_after
     and given[at].base[0].class.may_stretch_before
-    and any earlier in 0..at { takes_room(plain[earlier]) }
+    and any earlier in 0..at { takes_room(unjustified[earlier]) }
     and any later in at..given.size {
-      any k in 0..given[later].base.size { is_kept_in(plain[later], given[later], k, line_width) }
+      any k in 0..given[later].base.size {
+        is_kept_in(unjustified[later], given[later], k, line_width)
+      }
     }
 }
 
-pub spec fn open_gaps(plain: [PlacedCluster], given: [Cluster], line_width: Int) -> [Bool] {
+pub spec fn open_gaps(unjustified: [PlacedCluster], given: [Cluster], line_width: Int) -> [Bool] {
   opaque
 
   claim result.size == given.size
-  claim every at, is_open in result { is_open == is_open_gap(at, plain, given, line_width) }
+  claim every at, is_open in result { is_open == is_open_gap(at, unjustified, given, line_width) }
 
-  range_list(0, given.size).map(at => is_open_gap(at, plain, given, line_width))
+  range_list(0, given.size).map(at => is_open_gap(at, unjustified, given, line_width))
 }
 
 // A gap's least size, after the open ones have been raised in turn this many times in all. This
@@ -109,7 +115,7 @@ pub spec fn is_within_limit(spacing: Int, rules: Rules) -> Bool {
 // With these least gaps, the line would still be short.
 pub spec fn falls_short(
   least_gaps: [Int],
-  plain: [PlacedCluster],
+  unjustified: [PlacedCluster],
   given: [Cluster],
   line_width: Int,
   rules: Rules,
@@ -120,7 +126,7 @@ pub spec fn falls_short(
       if other.size == given.size
           and is_well_placed(other, given, width, rules)
           and is_placed_by(other, given, least_gaps, rules) {
-        ends_by(other, line_width - 1, plain, given, line_width)
+        ends_by(other, line_width - 1, unjustified, given, line_width)
       }
     }
   }
@@ -131,12 +137,12 @@ pub spec fn falls_short(
 pub spec fn is_raised(
   line: Line,
   raises: Int,
-  plain: [PlacedCluster],
+  unjustified: [PlacedCluster],
   given: [Cluster],
   line_width: Int,
   rules: Rules,
 ) -> Bool {
-  is_open = open_gaps(plain, given, line_width)
+  is_open = open_gaps(unjustified, given, line_width)
   least_gaps = least_sizes(is_open, raises)
   spacing = line.spacing else return false
   least_gaps.has(spacing)
@@ -144,30 +150,32 @@ pub spec fn is_raised(
     and keeps_gaps(line.clusters, least_gaps)
     and has_no_needless_space(line.clusters, given, least_gaps, rules)
     and every fewer in 0..raises {
-      falls_short(least_sizes(is_open, fewer), plain, given, line_width, rules)
+      falls_short(least_sizes(is_open, fewer), unjustified, given, line_width, rules)
     }
 }
 
 // The line is flush within the limit, or else no raises could make it so and it's left as it was.
 pub spec fn is_rightly_justified(
   line: Line,
-  plain: [PlacedCluster],
+  unjustified: [PlacedCluster],
   given: [Cluster],
   line_width: Int,
   rules: Rules,
 ) -> Bool {
   opaque
   if line.spacing is some(spacing) {
-    return is_flush(line.clusters, plain, given, line_width)
+    return is_flush(line.clusters, unjustified, given, line_width)
       and is_within_limit(spacing, rules)
-      and any raises in 0..=line_width { is_raised(line, raises, plain, given, line_width, rules) }
+      and any raises in 0..=line_width {
+        is_raised(line, raises, unjustified, given, line_width, rules)
+      }
   }
 
-  is_open = open_gaps(plain, given, line_width)
-  line.clusters == plain and every raises: Int {
+  is_open = open_gaps(unjustified, given, line_width)
+  line.clusters == unjustified and every raises: Int {
     least_gaps = least_sizes(is_open, raises)
     if raises >= 0 and every size in least_gaps { is_within_limit(size, rules) } {
-      falls_short(least_gaps, plain, given, line_width, rules)
+      falls_short(least_gaps, unjustified, given, line_width, rules)
     }
   }
 }
@@ -195,10 +203,10 @@ pub spec fn is_justified_as_asked(
   opaque
   end = line.start + line.clusters.size
   if not rules.is_justified or end >= clusters.size { return line.spacing is none }
-  any plain: List<PlacedCluster> {
-    plain.size == line.clusters.size
-      and is_unjustified_line(plain, clusters, line.start, line_width, rules)
-      and is_rightly_justified(line, plain, clusters[line.start..end], line_width, rules)
-      and keeps_its_start(line.clusters, plain)
+  any unjustified: List<PlacedCluster> {
+    unjustified.size == line.clusters.size
+      and is_unjustified_line(unjustified, clusters, line.start, line_width, rules)
+      and is_rightly_justified(line, unjustified, clusters[line.start..end], line_width, rules)
+      and keeps_its_start(line.clusters, unjustified)
   }
 }

@@ -3,7 +3,7 @@
 // The terms in this folder are those of the claims on `lay_out`. They're about the glyphs that a
 // user gets back, and call none of the code that they judge.
 
-import ../layout/line { Line }
+import ../layout/placed { Line }
 import ../layout/text { Cluster, Rules }
 import ./placement { can_fit, has_no_needless_space, is_exact_width, is_well_placed }
 
@@ -34,12 +34,13 @@ pub spec fn is_legal(line: Line, clusters: [Cluster], line_width: Int, rules: Ru
 
 // Each of the paragraph's first `count` clusters belongs to exactly one line, and no line is empty.
 pub spec fn covers(lines: [Line], count: Int) -> Bool {
-  next_start(lines) == count and every i, line in lines {
-    line.start == next_start(lines[..i]) and line.start < line.start + line.clusters.size <= count
+  next_cluster(lines) == count and every i, line in lines {
+    line.start == next_cluster(lines[..i]) and line.start < line.start + line.clusters.size <= count
   }
 }
 
-spec fn next_start(lines: [Line]) -> Int {
+// The index of the first cluster after these lines.
+spec fn next_cluster(lines: [Line]) -> Int {
   if lines.last() is some(line) { line.start + line.clusters.size } else { 0 }
 }
 

@@ -5,8 +5,8 @@ import ../layout/text { Cluster, Rules }
 import ./lines { is_break, is_unbreakable }
 import ./placement { can_fit, solid_width }
 
-// The loose width doesn't depend on the rules of placement, so it would still protect text that
-// plainly fits if one of them were made too strict.
+// The side-by-side width doesn't depend on the rules of placement, so it would still protect text
+// that plainly fits if one of them were made too strict.
 pub spec fn is_rightly_refused(
   clusters: [Cluster],
   problem: TooWide,
@@ -18,7 +18,7 @@ pub spec fn is_rightly_refused(
     and not can_fit(clusters[start..], end - start, line_width, rules)
     and needs_width(clusters[start..end], width, rules)
     and width > line_width
-    and loose_width(clusters[start..end], rules.reading_gap) > line_width
+    and side_by_side_width(clusters[start..end], rules.reading_gap) > line_width
 }
 
 pub spec fn must_stay_together(clusters: [Cluster], start: Int, end: Int, rules: Rules) -> Bool {
@@ -41,7 +41,7 @@ pub spec fn all_fit_before(clusters: [Cluster], at: Int, line_width: Int, rules:
 }
 
 // The room that clusters would take if nothing leaned, with a gap between each two.
-pub spec fn loose_width(clusters: [Cluster], gap: Int) -> Int {
+pub spec fn side_by_side_width(clusters: [Cluster], gap: Int) -> Int {
   clusters.sum(cluster => max(solid_width(cluster.base), solid_width(cluster.reading)) + gap) - gap
 }
 
