@@ -6,7 +6,7 @@ import ../layout/text { Cluster, Rules }
 import ../promises/edges { is_placed_by }
 import ../promises/justifying { least_sizes, open_gaps }
 import ../promises/placement { is_well_placed }
-import ./moving_edges { edges_follow_gaps, edges_ignore_the_rest, gaps_take_room }
+import ./moving_edges { edges_follow_gaps, edges_ignore_zero_gaps, gaps_take_room }
 import ./reach { is_extent, reach_is_exact, reach_of }
 
 // Without raises, the line is within its width. If it has an open gap, as many raises as it's wide
@@ -120,7 +120,7 @@ pub proof fn search_has_bounds(
     line_width,
     rules,
   )
-  edges_ignore_the_rest(given, given.size, extent.count, least_sizes(is_open, 0), rules)
+  edges_ignore_zero_gaps(given, extent.count, least_sizes(is_open, 0), rules)
   raises_add_up(is_open, line_width, extent.count)
   if extent.count > 1 {
     gaps_take_room(given, extent.count, least_sizes(is_open, line_width), rules)

@@ -6,7 +6,7 @@ import ../layout/text { Cluster, Rules }
 import ../promises/edges { is_placed_by }
 import ../promises/justifying { keeps_its_start, least_sizes, open_gaps, takes_room }
 import ../promises/placement { is_aligned, is_set_tight, is_well_placed, is_whole, start_of }
-import ./moving_edges { edges_ignore_the_rest }
+import ./moving_edges { edges_ignore_zero_gaps }
 
 // No least gap moves the first cluster.
 pub proof fn line_stays_tight(
@@ -45,7 +45,7 @@ pub proof fn start_stays_put(
     }
   } by {
     prove every at in 0..=i { least_gaps[at] == 0 }
-    edges_ignore_the_rest(given, given.size, i, least_gaps, rules)
+    edges_ignore_zero_gaps(given, i, least_gaps, rules)
     start_decides_the_rest(placed[i], unjustified[i], given[i], rules)
   }
 }

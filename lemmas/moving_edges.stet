@@ -46,21 +46,13 @@ proof fn tiers_end_as_aligned(placed: PlacedCluster, given: Cluster, rules: Rule
   }
 }
 
-// Only the clusters and the gaps before the edges matter, and a gap of 0 is the same as none.
-pub proof fn edges_ignore_the_rest(
-  given: [Cluster],
-  size: Int,
-  count: Int,
-  least_gaps: [Int],
-  rules: Rules,
-) {
-  require 0 <= count <= size <= given.size
+// Only the gaps before the edges matter, and a gap of 0 is the same as none.
+pub proof fn edges_ignore_zero_gaps(given: [Cluster], count: Int, least_gaps: [Int], rules: Rules) {
+  require 0 <= count <= given.size
   require every i in 0..min(count, least_gaps.size) { least_gaps[i] == 0 }
-  claim edges_of(given[..size], count, least_gaps, rules) == edges_of(given, count, [], rules)
+  claim edges_of(given, count, least_gaps, rules) == edges_of(given, count, [], rules)
 
-  if count > 0 {
-    edges_ignore_the_rest(given, size, count - 1, least_gaps, rules)
-  }
+  if count > 0 { edges_ignore_zero_gaps(given, count - 1, least_gaps, rules) }
 }
 
 // Wider gaps move no edge back, and move none on by more than they add up to.

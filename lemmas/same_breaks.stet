@@ -47,6 +47,8 @@ proof fn ends_agree(
   other: Rules,
 ) {
   require differ_only_in_justifying(rules, other), line.start == other_line.start
+  require 0 < line.clusters.size <= clusters.size - line.start
+  require 0 < other_line.clusters.size <= clusters.size - line.start
   require ends_rightly(line, clusters, line_width, rules)
   require ends_rightly(other_line, clusters, line_width, other)
   claim line.clusters.size == other_line.clusters.size

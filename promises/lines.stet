@@ -7,25 +7,28 @@ import ../layout/placed { Line }
 import ../layout/text { Cluster, Rules }
 import ./placement { can_fit, has_no_needless_space, is_exact_width, is_well_placed }
 
+// Each of these three terms adds to the next. `lay_out` promises the first, and the others are for
+// claims that compare it with layouts of which less is asked.
+
+// The line ends rightly and reports its exact width. Unless it's justified, it wastes no space.
 pub spec fn is_well_set(line: Line, clusters: [Cluster], line_width: Int, rules: Rules) -> Bool {
-  line.start <= clusters.size
-    and is_well_placed(line.clusters, clusters[line.start..], line_width, rules)
+  ends_rightly(line, clusters, line_width, rules)
     and is_exact_width(line.clusters, clusters[line.start..], line.width)
     and line.width <= line_width
     and (line.spacing is not none
       or has_no_needless_space(line.clusters, clusters[line.start..], [], rules))
-    and may_be_line(clusters, line.start, line.start + line.clusters.size, rules)
-    and is_full(clusters, line.start, line.start + line.clusters.size, line_width, rules)
 }
 
+// The line is legal and as full as it could be, and its break is forced only if it had to be.
 pub spec fn ends_rightly(line: Line, clusters: [Cluster], line_width: Int, rules: Rules) -> Bool {
   end = line.start + line.clusters.size
-  line.start < end <= clusters.size
-    and is_well_placed(line.clusters, clusters[line.start..], line_width, rules)
+  is_legal(line, clusters, line_width, rules)
     and may_be_line(clusters, line.start, end, rules)
     and is_full(clusters, line.start, end, line_width, rules)
 }
 
+// The line's glyphs are well placed, and it ends where the classes allow, unless breaks may be
+// forced.
 pub spec fn is_legal(line: Line, clusters: [Cluster], line_width: Int, rules: Rules) -> Bool {
   line.start <= clusters.size
     and is_well_placed(line.clusters, clusters[line.start..], line_width, rules)
