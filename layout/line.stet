@@ -142,7 +142,7 @@ pub fn fill(
     shape = shape_of(cluster, rules)
     spec before = pen
     x = pen.advance(cluster, shape, least_gaps.get(at) else 0, rules)
-    proof step_wastes_nothing(before, pen, clusters, at, shape, x, least_gaps, rules)
+    proof step_wastes_nothing(before, pen, clusters, at, x, least_gaps, rules)
     proof width_is_least(pen, clusters, at + 1, line_width, least_gaps, rules)
     if pen.width > line_width { break }
 

@@ -3,7 +3,7 @@
 // Each cluster goes as early as the rules allow. So a long reading leans as far as its neighbors
 // let it, and whatever it still needs shows up as space beside its base.
 
-import ../lemmas/no_waste { is_just_past }
+import ../lemmas/filling { has_room }
 import ../promises/edges { Edges }
 import ./shape { Shape }
 import ./text { Cluster, Glyph, Length, Rules, total_width }
@@ -26,11 +26,8 @@ pub fn Pen.advance(
   least_gap: Length,
   rules: Rules,
 ) -> Int {
-  claim is_just_past(self, old self, cluster, shape, result, least_gap, rules)
-  claim if shape.is_aligned(cluster, rules) {
-    result == (old self).edges().next_start(cluster, least_gap, rules)
-      and @edges() == (old self).edges().past(cluster, result, rules)
-  }
+  proved require shape.is_aligned(cluster, rules)
+  claim @is_just_past(old self, cluster, result, least_gap, rules)
 
   x = @earliest_start(cluster, shape, least_gap)
   last = cluster.last()
@@ -77,4 +74,25 @@ pub spec fn Pen.edges(self) -> Edges {
     next_reading: @next_reading,
     is_at_line_start: @is_at_line_start,
   }
+}
+
+// The cluster at x and the pen after it are exactly where `Edges` puts them. `Edges` has no width,
+// so this adds that the pen's has grown no more than the cluster needs.
+pub spec fn Pen.is_just_past(
+  self,
+  before: Pen,
+  cluster: Cluster,
+  x: Int,
+  least_gap: Int,
+  rules: Rules,
+) -> Bool {
+  is_width_needed = if cluster.reading.is_empty() {
+    @width <= before.width or not has_room(cluster.base, @width - 1 - x)
+  } else {
+    @width <= max(@base_end, @reading_end)
+  }
+
+  x == before.edges().next_start(cluster, least_gap, rules)
+    and @edges() == before.edges().past(cluster, x, rules)
+    and is_width_needed
 }

@@ -3,13 +3,11 @@
 
 import ../layout/pen { Pen }
 import ../layout/placed { PlacedCluster }
-import ../layout/shape { Shape }
 import ../layout/text { Cluster, Rules }
 import ../promises/placement {
-  base_end_of, blank_of, can_fit, end_allowance, is_earliest_start, is_well_placed, keeps_gaps,
-  start_allowance, start_of,
+  base_end_of, can_fit, is_earliest_start, is_well_placed, keeps_gaps, start_allowance, start_of,
 }
-import ./filling { bare_base_is_solid, has_room }
+import ./filling { bare_base_is_solid }
 
 // Whatever the pen demands after `count` clusters, every line that keeps the rules and the least
 // gaps meets too.
@@ -52,42 +50,6 @@ spec fn meets_demands(
   }
 }
 
-// Neither the cluster at x nor the pen has gone further than the pen before them demanded.
-pub spec fn is_just_past(
-  after: Pen,
-  before: Pen,
-  cluster: Cluster,
-  shape: Shape,
-  x: Int,
-  least_gap: Int,
-  rules: Rules,
-) -> Bool {
-  opaque
-  base_end = x + shape.base.end
-  is_base_blocked = x + shape.base.start
-    <= if before.is_at_line_start {
-      -blank_of(cluster.base[0])
-    } else {
-      max(before.base_end + least_gap, before.reading_end - start_allowance(cluster.base[0]))
-    }
-
-  next_reading =
-    max(before.next_reading, base_end - end_allowance(cluster.base[cluster.base.size - 1]))
-  if after.is_at_line_start or after.base_end > base_end { return false }
-  if cluster.reading.is_empty() {
-    return is_base_blocked
-      and after.reading_end <= before.reading_end
-      and after.next_reading <= next_reading
-      and (after.width <= before.width or not has_room(cluster.base, after.width - 1 - x))
-  }
-
-  reading_end = x + shape.reading.end
-  (is_base_blocked or x + shape.reading.start <= before.next_reading)
-    and after.reading_end <= reading_end
-    and after.next_reading <= max(next_reading, reading_end + rules.reading_gap)
-    and after.width <= max(base_end, reading_end)
-}
-
 pub proof fn new_pen_wastes_nothing(given: [Cluster], least_gaps: [Int], rules: Rules) {
   claim wastes_nothing(Pen {}, given, 0, least_gaps, rules)
 }
@@ -97,14 +59,13 @@ pub proof fn step_wastes_nothing(
   after: Pen,
   given: [Cluster],
   at: Int,
-  shape: Shape,
   x: Int,
   least_gaps: [Int],
   rules: Rules,
 ) {
-  require 0 <= at < given.size, shape.is_aligned(given[at], rules)
+  require 0 <= at < given.size
   require wastes_nothing(before, given, at, least_gaps, rules),
-    is_just_past(after, before, given[at], shape, x, least_gaps.get(at) else 0, rules)
+    after.is_just_past(before, given[at], x, least_gaps.get(at) else 0, rules)
   claim wastes_nothing(after, given, at + 1, least_gaps, rules)
   claim is_earliest_start(x, given, at, least_gaps, rules)
 
@@ -118,7 +79,7 @@ pub proof fn step_wastes_nothing(
       }
     }
   } by {
-    stays_behind(other, width, before, after, given, at, shape, x, least_gaps, rules)
+    stays_behind(other, width, before, after, given, at, x, least_gaps, rules)
   }
 }
 
@@ -145,14 +106,12 @@ proof fn stays_behind(
   after: Pen,
   given: [Cluster],
   at: Int,
-  shape: Shape,
   x: Int,
   least_gaps: [Int],
   rules: Rules,
 ) {
   require is_well_placed(other, given, width, rules), 0 <= at < other.size
-  require shape.is_aligned(given[at], rules),
-    is_just_past(after, before, given[at], shape, x, least_gaps.get(at) else 0, rules)
+  require after.is_just_past(before, given[at], x, least_gaps.get(at) else 0, rules)
   require meets_demands(other, before, given, at, width), keeps_gaps(other, least_gaps)
   claim x <= start_of(other[at])
   claim meets_demands(other, after, given, at + 1, width)
