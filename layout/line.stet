@@ -1,11 +1,11 @@
 // Sets clusters on one line.
 
-import ../lemmas/filling { bare_base_is_solid, is_past, only_a_blank_is_outside }
-import ../lemmas/no_waste {
-  new_pen_wastes_nothing, step_wastes_nothing, wastes_nothing, width_is_least,
+import ../lemmas/filling {
+  follows_edges, has_exact_widths, is_compact, is_past_all, pen_measures_cluster,
 }
+import ../lemmas/no_waste { new_pen_wastes_nothing, step_wastes_nothing, width_is_least }
 import ../lemmas/overflow { cluster_is_limited, glyph_count, part_has_no_more_glyphs }
-import ../promises/edges { edges_of, is_placed_by }
+import ../promises/edges { is_placed_by }
 import ../promises/lines { is_full, may_be_line }
 import ../promises/placement {
   can_fit, has_no_needless_space, is_exact_width, is_inside, is_well_placed, keeps_gaps,
@@ -106,32 +106,12 @@ pub fn fill(
   var placed = List<PlacedCluster>(), widths = List<Int>(), pen = Pen {}
   proof new_pen_wastes_nothing(clusters, least_gaps, rules)
   for at, cluster in clusters {
-    invariant placed.size == at and widths.size == at and pen.is_at_line_start == (at == 0)
-    invariant pen.base_end >= 0 and pen.next_reading >= pen.reading_end >= 0
-    invariant every i in 0..at { is_past(pen, placed[i], clusters[i], i == at - 1, rules) }
-
-    // The pen is past everything that's been placed, so whatever it places next keeps the rules.
-    invariant is_well_placed(placed, clusters, line_width, rules)
-    invariant keeps_gaps(placed, least_gaps)
-    invariant pen.edges() == edges_of(clusters, at, least_gaps, rules)
-    invariant is_placed_by(placed, clusters, least_gaps, rules)
-
-    // The line may be cut after any cluster, so each one's width has to be exact.
-    invariant is_exact_width(placed, clusters, pen.width) and pen.reading_end <= pen.width
-    invariant every i, width in widths {
-      is_exact_width(placed[..i + 1], clusters, width) and width <= line_width
-    }
-
-    // No other line gets ahead of the pen, so what doesn't fit here wouldn't fit on any.
-    invariant wastes_nothing(pen, clusters, at, least_gaps, rules)
-    invariant has_no_needless_space(placed, clusters, least_gaps, rules)
-
-    // Leaning only saves room, so what doesn't fit here wouldn't fit side by side either.
-    invariant pen.width <= line_width
-    invariant if least_gaps.is_empty() {
-      max(pen.base_end, pen.next_reading)
-        <= side_by_side_width(clusters[..at], rules.reading_gap) + rules.reading_gap
-    }
+    invariant placed.size == at and widths.size == at
+    invariant is_well_placed(placed, clusters, line_width, rules) and keeps_gaps(placed, least_gaps)
+    invariant is_past_all(pen, placed, clusters, rules)
+    invariant follows_edges(pen, placed, clusters, least_gaps, rules)
+    invariant has_exact_widths(pen, placed, widths, clusters, line_width)
+    invariant is_compact(pen, placed, clusters, least_gaps, rules)
 
     // No glyph moves the pen by more than the largest length, which keeps it from overflowing.
     invariant max(pen.base_end, pen.next_reading)
@@ -148,14 +128,8 @@ pub fn fill(
 
     placed.push(place_cluster(cluster, shape, x))
     widths.push(pen.width)
-
-    // The pen measures a base with no reading as if it were solid, to see what hangs.
-    proof {
-      bare_base_is_solid(placed[at], cluster, pen.width, rules)
-      bare_base_is_solid(placed[at], cluster, pen.width - 1, rules)
-      only_a_blank_is_outside(placed[at], cluster)
-      prove is_inside(placed[at], cluster, pen.width)
-    }
+    proof pen_measures_cluster(placed[at], cluster, pen.width, rules)
+    prove is_inside(placed[at], cluster, pen.width)
   }
 
   Draft { placed, widths }
