@@ -4,7 +4,7 @@ import ./layout/breaking { TooWide }
 import ./layout/placed { Line, PlacedGlyph }
 import ./layout/text { Cluster, Glyph, Length, Rules }
 import ./lemmas/flush_search { raises_add_up }
-import ./lemmas/overflow { glyph_count }
+import ./lemmas/overflow { has_safe_size }
 import ./lemmas/same_breaks { breaks_agree, refusal_carries_over, refusal_is_first }
 import ./lemmas/set_text_fits { line_holding, tail_fits }
 import ./lemmas/tiers { bases_form_a_row, readings_form_a_row, room_grows_evenly }
@@ -12,6 +12,7 @@ import ./promises/justifying { least_sizes }
 import ./promises/lines { covers, is_legal }
 import ./promises/placement { end_of, is_row_of, is_tier_at, is_well_placed, solid_width }
 import ./promises/refusals { is_rightly_refused }
+import ./promises/size_limit { glyph_count, max_glyph_count }
 import ./ruby
 
 // Whoever draws a line's two tiers draws all of its text, in order, with no glyph on top of
@@ -132,11 +133,27 @@ pub fn justifying_moves_no_text(clusters: [Cluster], line_width: Length, rules: 
   }
 }
 
-// The other claims would all hold of a layout that crashed. Only a paragraph with more glyphs than
-// this can be too long for an Int.
+// The other claims would all hold of a layout that crashed.
+//
+// A `never panics` can't have a condition, so the functions that need the size limit can't claim it
+// for themselves. Instead the prover follows every path from here to `Pen.advance` and
+// `total_width`, in one search of limited length. That depends on three things:
+// - lemmas/overflow.stet, which has the bound. `fill` and `reach` cite its `step_fits_int`.
+// - The helpers that need no limit, such as `place_cluster` and `find_open_gaps`, which claim
+//   `never panics` so that the search can skip them.
+// - `opaque` on the large terms, above all those in lemmas/filling.stet, so that it doesn't get
+//   lost in them.
+//
+// If an edit loses the proof, the report may blame sums in pen.stet that haven't changed. First
+// check that your new arithmetic really is within the bound. Then make any new term `opaque`, and
+// move new code to a helper with its own `never panics`. Making `Pen.earliest_start` `inline` also
+// shortens the search. To find the path that's at fault, prove a copy of this function that calls
+// just `fill`, `set_line` or `justify`.
 pub fn layout_never_panics(clusters: [Cluster], line_width: Length, rules: Rules) {
-  proved require glyph_count(clusters) <= 2_000_000_000
+  proved require glyph_count(clusters) <= max_glyph_count
   claim never panics
 
+  // The lemmas know the limit by this name.
+  prove has_safe_size(clusters)
   _ = ruby.lay_out(clusters, line_width, rules)
 }

@@ -8,7 +8,6 @@ import ./layout/line { set_line }
 import ./layout/placed
 import ./layout/text
 import ./lemmas/later_text { later_text_is_ignored }
-import ./lemmas/overflow { part_has_no_more_glyphs }
 import ./lemmas/set_text_fits { all_of_a_line_fits }
 import ./promises/justifying { is_justified_as_asked }
 import ./promises/lines { covers, is_well_set }
@@ -103,7 +102,6 @@ pub fn lay_out(clusters: [Cluster], line_width: Length, rules: Rules = Rules {})
     if rules.is_justified and end < clusters.size {
       spec unjustified = line.clusters
       proof later_text_is_ignored(unjustified, line.width, clusters, start, line_width, rules)
-      proof part_has_no_more_glyphs(clusters, start, end)
       line = justify(line, clusters[start..end], line_width, rules)
       proof later_text_is_ignored(line.clusters, line.width, clusters, start, line_width, rules)
     }

@@ -8,13 +8,13 @@ import ../lemmas/flush_search {
 }
 import ../lemmas/justify_outcomes { loose_line_stays, raised_line_is_flush, rigid_line_stays }
 import ../lemmas/line_start { start_stays_put }
-import ../lemmas/overflow { cluster_is_limited, glyph_count }
+import ../lemmas/overflow { step_fits_int }
 import ../lemmas/reach { is_extent, reach_of }
 import ../promises/edges { edges_of, is_placed_by }
 import ../promises/justifying {
   is_kept_in, is_rightly_justified, keeps_its_start, least_size, least_sizes, open_gaps,
 }
-import ../promises/placement { is_exact_width, is_set_tight, is_well_placed, is_whole, solid_width }
+import ../promises/placement { is_exact_width, is_set_tight, is_well_placed, is_whole }
 import ./line { endless, fill }
 import ./pen { Pen }
 import ./placed { Line, PlacedCluster }
@@ -128,11 +128,6 @@ fn extent_of(placed: [PlacedCluster], clusters: [Cluster], line_width: Length) -
       can_hang = glyph.class.may_hang and not cluster.has_reading()
       fits = index < first_outside
       if not can_hang or (glyph.class.hangs_only_when_it_must and fits) {
-        // If the line is too short to overflow, so is this cluster.
-        proof cluster_is_limited(clusters, at)
-
-        // If the whole base's width doesn't overflow, nor does the part that hangs.
-        prove solid_width(cluster.base[index + 1..]) <= solid_width(cluster.base)
         return Extent { count: at + 1, hanging: total_width(cluster.base[index + 1..]) }
       }
     }
@@ -150,6 +145,7 @@ fn find_open_gaps(placed: [PlacedCluster], clusters: [Cluster], extent: Extent) 
     }
   }
 
+  // Proving this here leaves less for `layout_never_panics` to search.
   claim never panics
 
   // Any space that's added before this cluster would show as an indent.
@@ -176,8 +172,6 @@ fn shapes_of(clusters: [Cluster], rules: Rules) -> List<Shape> {
   for at, cluster in clusters {
     invariant shapes.size == at and are_shapes_of(shapes, clusters, rules)
 
-    // If the line is too short to overflow, so is each cluster.
-    proof cluster_is_limited(clusters, at)
     shapes.push(shape_of(cluster, rules))
   }
 
@@ -194,6 +188,7 @@ spec fn are_shapes_of(shapes: [Shape], clusters: [Cluster], rules: Rules) -> Boo
 fn raised_gaps(is_open: [Bool], raises: Length) -> List<Length> {
   claim result == least_sizes(is_open, raises)
   claim result.sum() <= raises
+  claim never panics
 
   proof raises_add_up(is_open, raises, is_open.size)
   open_count = is_open.count(open => open)
@@ -232,13 +227,7 @@ fn reach(
   for at in 0..extent.count {
     invariant pen.edges() == edges_of(clusters, at, least_gaps, rules)
 
-    // As in `fill`, these keep the pen from overflowing.
-    invariant pen.base_end >= 0 and pen.next_reading >= pen.reading_end >= 0
-    invariant max(pen.base_end, pen.next_reading)
-      <= glyph_count(clusters[..at]) * max_length + least_gaps[..at].sum()
-
-    proof cluster_is_limited(clusters, at)
-    prove least_gaps[..at + 1].sum() <= max_length
+    proof step_fits_int(pen, clusters, at, least_gaps, rules)
     _ = pen.advance(clusters[at], shapes[at], least_gaps[at], rules)
   }
 

@@ -4,7 +4,7 @@ import ../lemmas/filling {
   follows_edges, has_exact_widths, is_compact, is_past_all, pen_measures_cluster,
 }
 import ../lemmas/no_waste { new_pen_wastes_nothing, step_wastes_nothing, width_is_least }
-import ../lemmas/overflow { cluster_is_limited, glyph_count, part_has_no_more_glyphs }
+import ../lemmas/overflow { step_fits_int }
 import ../promises/edges { is_placed_by }
 import ../promises/lines { is_full, may_be_line }
 import ../promises/placement {
@@ -41,14 +41,9 @@ pub fn set_line(clusters: [Cluster], start: Size, line_width: Length, rules: Rul
 
   claim if fails TooWide(problem) { is_rightly_refused(clusters, problem, line_width, rules) }
 
-  // If the paragraph is too short to overflow, so is the rest of it.
-  proof part_has_no_more_glyphs(clusters, start, clusters.size)
   var draft = fill(clusters[start..], line_width, rules)
   end = line_end(clusters, start, start + draft.placed.size, rules) else {
     run_end = earliest_end(clusters, start, rules)
-
-    // And so is the text that's refused.
-    proof part_has_no_more_glyphs(clusters, start, run_end)
     fail TooWide { start, end: run_end, width: natural_width(clusters[start..run_end], rules) }
   }
 
@@ -106,6 +101,7 @@ pub fn fill(
   var placed = List<PlacedCluster>(), widths = List<Int>(), pen = Pen {}
   proof new_pen_wastes_nothing(clusters, least_gaps, rules)
   for at, cluster in clusters {
+    // lemmas/filling.stet says what each of the pen's invariants is for.
     invariant placed.size == at and widths.size == at
     invariant is_well_placed(placed, clusters, line_width, rules) and keeps_gaps(placed, least_gaps)
     invariant is_past_all(pen, placed, clusters, rules)
@@ -113,12 +109,7 @@ pub fn fill(
     invariant has_exact_widths(pen, placed, widths, clusters, line_width)
     invariant is_compact(pen, placed, clusters, least_gaps, rules)
 
-    // No glyph moves the pen by more than the largest length, which keeps it from overflowing.
-    invariant max(pen.base_end, pen.next_reading)
-      <= glyph_count(clusters[..at]) * max_length + least_gaps[..min(at, least_gaps.size)].sum()
-
-    proof cluster_is_limited(clusters, at)
-    prove least_gaps[..min(at + 1, least_gaps.size)].sum() <= max_length
+    proof step_fits_int(pen, clusters, at, least_gaps, rules)
     shape = shape_of(cluster, rules)
     spec before = pen
     x = pen.advance(cluster, shape, least_gaps.get(at) else 0, rules)

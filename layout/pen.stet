@@ -5,6 +5,7 @@
 
 import ../lemmas/filling { has_room }
 import ../promises/edges { Edges }
+import ../promises/placement { solid_width }
 import ./shape { Shape }
 import ./text { Cluster, Glyph, Length, Rules, total_width }
 
@@ -26,7 +27,7 @@ pub fn Pen.advance(
   least_gap: Length,
   rules: Rules,
 ) -> Int {
-  proved require shape.is_aligned(cluster, rules)
+  proved require shape.suits(cluster), shape.is_aligned(cluster, rules)
   claim @is_just_past(old self, cluster, result, least_gap, rules)
 
   x = @earliest_start(cluster, shape, least_gap)
@@ -45,8 +46,7 @@ pub fn Pen.advance(
   x
 }
 
-// Without `inline`, the prover can't show that a layout never overflows.
-inline fn Pen.earliest_start(self, cluster: Cluster, shape: Shape, least_gap: Length) -> Int {
+fn Pen.earliest_start(self, cluster: Cluster, shape: Shape, least_gap: Length) -> Int {
   first = cluster.first()
   next_base = if @is_at_line_start {
     -min(first.class.blank_start, first.width)
@@ -63,6 +63,10 @@ inline fn Pen.earliest_start(self, cluster: Cluster, shape: Shape, least_gap: Le
 // How far a solid base reaches without the characters at its end that may hang. This is none if
 // they all may.
 fn width_without_hanging(base: [Glyph]) -> Int? {
+  proved require solid_width(base) <= Int.max_value()
+  claim if result is some(width) { 0 <= width <= solid_width(base) }
+  claim never panics
+
   last = try base.find_last_where(glyph => not glyph.class.may_hang)
   total_width(base[..last + 1])
 }
@@ -77,7 +81,7 @@ pub spec fn Pen.edges(self) -> Edges {
 }
 
 // The cluster at x and the pen after it are exactly where `Edges` puts them. `Edges` has no width,
-// so this adds that the pen's has grown no more than the cluster needs.
+// so this adds that the pen's has grown just as much as the cluster needs.
 pub spec fn Pen.is_just_past(
   self,
   before: Pen,
@@ -86,13 +90,16 @@ pub spec fn Pen.is_just_past(
   least_gap: Int,
   rules: Rules,
 ) -> Bool {
-  is_width_needed = if cluster.reading.is_empty() {
-    @width <= before.width or not has_room(cluster.base, @width - 1 - x)
+  opaque
+  is_width_exact = if cluster.reading.is_empty() {
+    @width >= before.width
+      and has_room(cluster.base, @width - x)
+      and (@width == before.width or not has_room(cluster.base, @width - 1 - x))
   } else {
-    @width <= max(@base_end, @reading_end)
+    @width == max(@base_end, @reading_end)
   }
 
   x == before.edges().next_start(cluster, least_gap, rules)
     and @edges() == before.edges().past(cluster, x, rules)
-    and is_width_needed
+    and is_width_exact
 }

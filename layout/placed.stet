@@ -59,6 +59,8 @@ spec fn shares_room(placed: [PlacedGlyph], glyphs: [Glyph], span: Span, x: Int) 
 // Places both tiers of a cluster whose box starts at x.
 pub fn place_cluster(cluster: Cluster, shape: Shape, x: Int) -> PlacedCluster {
   proved require shape.suits(cluster)
+  proved require x + max(shape.base.end, shape.reading.end) <= Int.max_value()
+  claim never panics
   claim is_whole(result, cluster) and is_centered(result)
   claim fills(result.base, shape.base, x) and fills(result.reading, shape.reading, x)
   claim start_of(result) == x
@@ -85,7 +87,8 @@ pub fn place_cluster(cluster: Cluster, shape: Shape, x: Int) -> PlacedCluster {
 
 // Fills a span, with whatever room is spare shared out between the glyphs.
 fn place_glyphs(glyphs: [Glyph], span: Span, box_x: Int) -> List<PlacedGlyph> {
-  proved require span.suits(glyphs)
+  proved require span.suits(glyphs), span.start >= 0, box_x + span.end <= Int.max_value()
+  claim never panics
   claim is_row_of(result, glyphs) and fills(result, span, box_x)
   claim shares_room(result, glyphs, span, box_x)
 

@@ -36,6 +36,7 @@ pub spec fn Span.is_aligned(self, glyphs: [Glyph], box_width: Int, is_spread: Bo
 }
 
 pub spec fn Shape.is_aligned(self, cluster: Cluster, rules: Rules) -> Bool {
+  opaque
   @base.is_aligned(cluster.base, box_width_of(cluster), spreads_base(cluster, rules))
     and @reading.is_aligned(cluster.reading, box_width_of(cluster), spreads_reading(cluster, rules))
 }
@@ -55,6 +56,7 @@ fn centered_span(glyphs: [Glyph], box_width: Int, is_spread: Bool) -> Span {
   proved require box_width >= solid_width(glyphs)
   claim result.suits(glyphs) and result.is_centered_in(box_width)
   claim result.is_aligned(glyphs, box_width, is_spread)
+  claim never panics
 
   width = total_width(glyphs)
   spare = box_width - width

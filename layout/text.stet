@@ -1,5 +1,7 @@
 // What the user supplies: measured text, and the rules for setting it.
 
+import ../promises/placement { solid_width }
+
 // Lengths have 32 bits, as font metrics do, which leaves room to add them up exactly.
 pub const max_length = 0xffff_ffff
 
@@ -70,4 +72,28 @@ pub data Rules {
   max_spacing: Length? = none,  // A line that would need more spacing is left unjustified.
 }
 
-pub fn total_width(glyphs: [Glyph]) -> Int { glyphs.sum(glyph => glyph.width) }
+pub fn total_width(glyphs: [Glyph]) -> Int {
+  checked_width(glyphs) else panic("a tier's width doesn't fit in an Int")
+}
+
+// Returns none if the total overflows. A `sum` would panic inside its loop, which is too deep for
+// the proof of `layout_never_panics` to follow.
+fn checked_width(glyphs: [Glyph]) -> Int? {
+  claim if result is some(total) {
+    total == solid_width(glyphs)
+  } else {
+    solid_width(glyphs) > Int.max_value()
+  }
+
+  claim never panics
+
+  var total = 0
+  for at, glyph in glyphs {
+    invariant total == solid_width(glyphs[..at])
+
+    prove total + glyph.width <= solid_width(glyphs)
+    total = try total.checked_add(glyph.width)
+  }
+
+  total
+}

@@ -13,6 +13,7 @@ import ./no_waste { wastes_nothing }
 
 // The pen is past everything that's been placed, so whatever it places next keeps the rules.
 pub spec fn is_past_all(pen: Pen, placed: [PlacedCluster], given: [Cluster], rules: Rules) -> Bool {
+  opaque
   pen.is_at_line_start == placed.is_empty()
     and pen.base_end >= 0
     and pen.next_reading >= pen.reading_end >= 0
@@ -40,6 +41,7 @@ pub spec fn has_exact_widths(
   given: [Cluster],
   line_width: Int,
 ) -> Bool {
+  opaque
   is_exact_width(placed, given, pen.width)
     and pen.reading_end <= pen.width <= line_width
     and widths.size == placed.size
@@ -57,6 +59,7 @@ pub spec fn is_compact(
   least_gaps: [Int],
   rules: Rules,
 ) -> Bool {
+  opaque
   if placed.size > given.size { return false }
   side_by_side = side_by_side_width(given[..placed.size], rules.reading_gap) + rules.reading_gap
   wastes_nothing(pen, given, placed.size, least_gaps, rules)

@@ -18,6 +18,7 @@ pub spec fn can_search(
   line_width: Int,
   rules: Rules,
 ) -> Bool {
+  opaque
   extent.count <= given.size == is_open.size
     and extent.hanging >= 0
     and every at in extent.count..is_open.size { not is_open[at] }

@@ -1,18 +1,75 @@
-// Proves limits on lengths, which show that a layout's arithmetic doesn't overflow.
+// Proves that no width or position overflows in a paragraph that's within the size limit. Only
+// `layout_never_panics` needs this.
 
-import ../layout/text { Cluster, max_length }
-import ../promises/placement { solid_width }
+import ../layout/pen { Pen }
+import ../layout/text { Cluster, Length, Rules, max_length }
+import ../promises/edges { edges_of }
+import ../promises/placement { box_width_of, solid_width }
+import ../promises/size_limit { glyph_count, max_glyph_count }
 
-pub spec fn glyph_count(clusters: [Cluster]) -> Int {
-  clusters.sum(cluster => cluster.base.size + cluster.reading.size)
+pub spec fn has_safe_size(clusters: [Cluster]) -> Bool {
+  opaque
+  glyph_count(clusters) <= max_glyph_count
 }
 
-pub proof fn part_has_no_more_glyphs(clusters: [Cluster], start: Int, end: Int) {
+// The prover applies this lemma and the next by itself, so the code that takes a part of a
+// paragraph or measures a cluster needs no step.
+proof fn part_has_safe_size(clusters: [Cluster], start: Int, end: Int) {
   require 0 <= start <= end <= clusters.size
-  claim 0 <= glyph_count(clusters[start..end]) <= glyph_count(clusters)
+
+  about has_safe_size(clusters[start..end])
+  claim if has_safe_size(clusters) { has_safe_size(clusters[start..end]) }
+
+  prove glyph_count(clusters[start..end]) <= glyph_count(clusters)
 }
 
-pub proof fn cluster_is_limited(clusters: [Cluster], at: Int) {
+proof fn cluster_fits_int(clusters: [Cluster], at: Int) {
+  require 0 <= at < clusters.size
+
+  about has_safe_size(clusters), clusters[at]
+  claim if has_safe_size(clusters) { box_width_of(clusters[at]) <= Int.max_value() }
+
+  cluster_is_limited(clusters, at)
+}
+
+// Beyond the pen, an Int has room for the next cluster, with a least gap before it and a reading
+// gap after it. Cite this before each call of `Pen.advance`.
+pub proof fn step_fits_int(
+  pen: Pen,
+  given: [Cluster],
+  at: Int,
+  least_gaps: [Length],
+  rules: Rules,
+) {
+  require 0 <= at < given.size, least_gaps.sum() <= max_length
+  require pen.edges() == edges_of(given, at, least_gaps, rules)
+  claim pen.base_end >= 0 and pen.next_reading >= pen.reading_end >= 0
+  claim if has_safe_size(given) {
+    max(pen.base_end, pen.next_reading) + box_width_of(given[at]) + 2 * max_length
+      <= Int.max_value()
+  }
+
+  edges_are_bounded(given, at, least_gaps, rules)
+  cluster_is_limited(given, at)
+  prove least_gaps[..min(at, least_gaps.size)].sum() <= max_length
+}
+
+// No glyph moves the edges by more than the largest length, and no least gap by more than its size.
+proof fn edges_are_bounded(given: [Cluster], count: Int, least_gaps: [Length], rules: Rules) {
+  require 0 <= count <= given.size
+
+  spec edges = edges_of(given, count, least_gaps, rules)
+
+  claim max(edges.base_end, edges.next_reading)
+    <= glyph_count(given[..count]) * max_length + least_gaps[..min(count, least_gaps.size)].sum()
+
+  if count > 0 {
+    edges_are_bounded(given, count - 1, least_gaps, rules)
+    cluster_is_limited(given, count - 1)
+  }
+}
+
+proof fn cluster_is_limited(clusters: [Cluster], at: Int) {
   require 0 <= at < clusters.size
 
   spec cluster = clusters[at]

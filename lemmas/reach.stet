@@ -17,6 +17,7 @@ pub spec fn is_extent(
   given: [Cluster],
   line_width: Int,
 ) -> Bool {
+  opaque
   if not (extent.count <= given.size == unjustified.size) { return false }
   is_rest_free = every i in extent.count..given.size {
     given[i].reading.is_empty() and every k in 0..given[i].base.size {

@@ -54,6 +54,8 @@ pub spec fn Edges.past(self, cluster: Cluster, x: Int, rules: Rules) -> Edges {
 
 // The edges of the first `count` clusters.
 pub spec fn edges_of(given: [Cluster], count: Int, least_gaps: [Int], rules: Rules) -> Edges {
+  claim result.base_end >= 0 and result.next_reading >= result.reading_end >= 0
+
   if not (0 < count <= given.size) {
     return Edges { base_end: 0, reading_end: 0, next_reading: 0, is_at_line_start: true }
   }
@@ -69,6 +71,7 @@ pub spec fn is_placed_by(
   least_gaps: [Int],
   rules: Rules,
 ) -> Bool {
+  opaque
   placed.size <= given.size and every i, cluster in placed {
     start_of(cluster)
       == edges_of(given, i, least_gaps, rules).next_start(given[i], least_gaps.get(i) else 0, rules)

@@ -12,6 +12,7 @@ import ./placement { can_fit, has_no_needless_space, is_exact_width, is_well_pla
 
 // The line ends rightly and reports its exact width. Unless it's justified, it wastes no space.
 pub spec fn is_well_set(line: Line, clusters: [Cluster], line_width: Int, rules: Rules) -> Bool {
+  opaque
   ends_rightly(line, clusters, line_width, rules)
     and is_exact_width(line.clusters, clusters[line.start..], line.width)
     and line.width <= line_width
@@ -37,6 +38,7 @@ pub spec fn is_legal(line: Line, clusters: [Cluster], line_width: Int, rules: Ru
 
 // Each of the paragraph's first `count` clusters belongs to exactly one line, and no line is empty.
 pub spec fn covers(lines: [Line], count: Int) -> Bool {
+  opaque
   next_cluster(lines) == count and every i, line in lines {
     line.start == next_cluster(lines[..i]) and line.start < line.start + line.clusters.size <= count
   }
@@ -70,6 +72,7 @@ pub spec fn is_full(
   line_width: Int,
   rules: Rules,
 ) -> Bool {
+  opaque
   0 <= start <= clusters.size and every later in end + 1..=clusters.size {
     if is_break(clusters, later) or not is_break(clusters, end) {
       not can_fit(clusters[start..], later - start, line_width, rules)

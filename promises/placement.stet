@@ -184,6 +184,7 @@ spec fn stays_inside(placed: [PlacedCluster], given: [Cluster], width: Int) -> B
 
 // Everything that needs room ends within this width, and that's true of no smaller one.
 pub spec fn is_exact_width(placed: [PlacedCluster], given: [Cluster], width: Int) -> Bool {
+  opaque
   width >= 0
     and stays_inside(placed, given, width)
     and (width == 0 or not stays_inside(placed, given, width - 1))
@@ -195,6 +196,7 @@ pub spec fn is_well_placed(
   line_width: Int,
   rules: Rules,
 ) -> Bool {
+  opaque
   holds_whole_clusters(placed, given, rules)
     and has_no_overlap(placed, rules.reading_gap)
     and stays_inside(placed, given, line_width)
@@ -249,6 +251,7 @@ pub spec fn has_no_needless_space(
   least_gaps: [Int],
   rules: Rules,
 ) -> Bool {
+  opaque
   every i, cluster in placed {
     is_earliest_start(start_of(cluster), given, i, least_gaps, rules)
   }
