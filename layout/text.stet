@@ -88,12 +88,7 @@ fn checked_width(glyphs: [Glyph]) -> Int? {
   claim never panics
 
   var total = 0
-  for at, glyph in glyphs {
-    invariant total == solid_width(glyphs[..at])
-
-    prove total + glyph.width <= solid_width(glyphs)
-    total = try total.checked_add(glyph.width)
-  }
+  for glyph in glyphs { total = try total.checked_add(glyph.width) }
 
   total
 }

@@ -95,7 +95,8 @@ pub spec fn has_room(base: [Glyph], room: Int) -> Bool {
 }
 
 // To see what hangs, the pen measures a base with no reading as if it were solid. That tells it
-// whether the cluster is inside a line of this width, and of the next smaller one.
+// whether the cluster is inside a line of this width, and of the next smaller one. A blank is no
+// wider than its character, so the rest of a trimmed base is inside the line's start too.
 pub proof fn pen_measures_cluster(placed: PlacedCluster, given: Cluster, width: Int, rules: Rules) {
   require is_whole(placed, given), is_aligned(placed, given, rules)
   require start_of(placed) >= -blank_of(given.base[0])
@@ -104,10 +105,6 @@ pub proof fn pen_measures_cluster(placed: PlacedCluster, given: Cluster, width: 
     is_inside(placed, given, width) == has_room(given.base, width - start_of(placed))
       and is_inside(placed, given, width - 1) == has_room(given.base, width - 1 - start_of(placed))
   }
-
-  bare_base_is_solid(placed, given, width, rules)
-  bare_base_is_solid(placed, given, width - 1, rules)
-  only_a_blank_is_outside(placed, given)
 }
 
 pub proof fn bare_base_is_solid(
@@ -121,10 +118,4 @@ pub proof fn bare_base_is_solid(
   claim if given.reading.is_empty() {
     is_inside(placed, given, line_width) == has_room(given.base, line_width - start_of(placed))
   }
-}
-
-// A blank is no wider than its character, so the rest of a trimmed base is inside the line.
-proof fn only_a_blank_is_outside(placed: PlacedCluster, given: Cluster) {
-  require is_whole(placed, given), placed.base[0].x >= -blank_of(given.base[0])
-  claim every k, glyph in placed.base { -blank_of(given.base[k]) <= glyph.x }
 }

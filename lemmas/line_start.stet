@@ -44,7 +44,6 @@ pub proof fn start_stays_put(
       placed[i] == unjustified[i]
     }
   } by {
-    prove every at in 0..=i { least_gaps[at] == 0 }
     edges_ignore_zero_gaps(given, i, least_gaps, rules)
     start_decides_the_rest(placed[i], unjustified[i], given[i], rules)
   }

@@ -19,8 +19,6 @@ proof fn part_has_safe_size(clusters: [Cluster], start: Int, end: Int) {
 
   about has_safe_size(clusters[start..end])
   claim if has_safe_size(clusters) { has_safe_size(clusters[start..end]) }
-
-  prove glyph_count(clusters[start..end]) <= glyph_count(clusters)
 }
 
 proof fn cluster_fits_int(clusters: [Cluster], at: Int) {
@@ -28,8 +26,6 @@ proof fn cluster_fits_int(clusters: [Cluster], at: Int) {
 
   about has_safe_size(clusters), clusters[at]
   claim if has_safe_size(clusters) { box_width_of(clusters[at]) <= Int.max_value() }
-
-  cluster_is_limited(clusters, at)
 }
 
 // Beyond the pen, an Int has room for the next cluster, with a least gap before it and a reading
@@ -50,7 +46,11 @@ pub proof fn step_fits_int(
   }
 
   edges_are_bounded(given, at, least_gaps, rules)
+
+  // This cluster and those before it are within the limit together.
   cluster_is_limited(given, at)
+
+  // All of the least gaps take no more room than one more glyph could.
   prove least_gaps[..min(at, least_gaps.size)].sum() <= max_length
 }
 
@@ -63,12 +63,10 @@ proof fn edges_are_bounded(given: [Cluster], count: Int, least_gaps: [Length], r
   claim max(edges.base_end, edges.next_reading)
     <= glyph_count(given[..count]) * max_length + least_gaps[..min(count, least_gaps.size)].sum()
 
-  if count > 0 {
-    edges_are_bounded(given, count - 1, least_gaps, rules)
-    cluster_is_limited(given, count - 1)
-  }
+  if count > 0 { edges_are_bounded(given, count - 1, least_gaps, rules) }
 }
 
+// A cluster is no wider than its share of the glyphs could make it.
 proof fn cluster_is_limited(clusters: [Cluster], at: Int) {
   require 0 <= at < clusters.size
 
