@@ -1,8 +1,10 @@
 # ruby
 A Stet package that sets ruby: the small readings above Japanese and Chinese characters, or the glosses in a language course. You give it measured characters, their readings and your rules. It centers or spreads each reading, lets long ones lean over willing neighbors, adds space where they can't, and returns lines, justified if you like, with positions for both tiers. It knows nothing of fonts or scripts, and draws nothing.
 
-## Using it
-Add it with `stet add PATH/TO/THIS/FOLDER local/ruby`.
+It's proved that no text is lost, that a reading stays with its base and inside its line, that readings never overlap, and that they lean only as far as you allow. Its speed, its defaults and the examples here are only tested. The last two sections give the details.
+
+## Setting a paragraph
+Add the package with `stet add PATH/TO/THIS/FOLDER local/ruby`. Then measure your characters, join them into a paragraph, and call `lay_out` with the width of a line. This program prints each line's readings and then its base characters, each with its position.
 
 ```stet
 import local/ruby { Class, Glyph, Rules }
@@ -33,13 +35,73 @@ fn main() {
 ```
 きょう leans over の but not over 東, so there's space before 京. The full stop may not begin a line, so it takes all of 紫陽花 down with it.
 
-A paragraph is a list of *clusters*. Each is some base characters and the reading that they share, if any, and is never split. Call `lay_out` once for each paragraph. To keep a word together with no reading, as in Latin text, give `whole_word` an empty one.
+A paragraph is a list of *clusters*. Each is some base characters and the reading that they share, if any, and is never split. Call `lay_out` once for each paragraph. Three functions make clusters:
+- `plain` makes text with no readings.
+- `per_character` gives each character of a word its own reading, so a line may break inside the word.
+- `whole_word` gives a word one reading, and keeps it together. For a word that has no reading, as in Latin text, give it an empty one.
 
-Lengths are whole numbers from 0 to 2^32 - 1, in a unit that you choose, such as 1/64 of a pixel. A position is a distance from the line's start, so it serves for vertical text too. It's negative for a character whose blank is trimmed.
+Lengths are whole numbers from 0 to 2^32 - 1, in a unit that you choose, such as 1/64 of a pixel. One that's out of range panics, so test a number from outside with `Length.of(n)`.
 
+## Classes for ordinary Japanese
+Each base character has a `Class`, which says whether a reading may lean over it, and how it behaves at a line's ends. The default suits kanji. The package has no others of its own, so start from these. Each 10 in them is half of a base character, so scale it to your unit.
+
+```stet
+import local/ruby { Class, Glyph, Rules }
+
+const kana = Class { overhang_start: 10, overhang_end: 10 }
+const opening = Class { ..kana, may_end_line: false, may_stretch_after: false, blank_start: 10 }
+const closing = Class { ..kana, may_begin_line: false }
+
+const stop = Class {
+  ..closing,
+  may_hang: true,
+  hangs_only_when_it_must: true,
+  may_stretch_before: false,
+}
+
+fn class_of(character: Char) -> Class {
+  text = "{character}"
+  if "「『（".contains(text) { return opening }
+  if "」』）ぁぃぅぇぉっゃゅょァィゥェォッャュョー".contains(text) { return closing }
+  if "、。".contains(text) { return stop }
+  if "々？！・".contains(text) { return Class { may_begin_line: false } }
+  if character is 'ぁ'..='ヶ' { kana } else { Class {} }
+}
+
+fn japanese(text: Str, width: ruby.Length) -> List<Glyph> {
+  text.char_list().map(c => Glyph { text: "{c}", width, class: class_of(c) })
+}
+
+fn main() {
+  var text = ruby.plain(japanese("「あの", 20))
+  text += ruby.whole_word(japanese("桜", 20), japanese("さくら", 10))
+  text += ruby.plain(japanese("は、きれいだった。」", 20))
+
+  for line in ruby.lay_out(text, 100, Rules { is_justified: true }) {
+    Console.print(line.base_tier().map(glyph => "{glyph.text}{glyph.x}").join(" "))
+  }
+}
+```
+```text
+「-10 あ10 の34 桜57 は80 、100
+き0 れ20 い40 だ60 っ80
+た0 。20 」40
+```
+Readings may lean over kana, brackets and stops, but not over kanji. The blank half of the opening bracket goes before the line's start, and the comma hangs past its end, since it doesn't fit. Stops, closing brackets and small kana may not begin a line.
+
+demo/main.stet prints an SVG of Japanese, Chinese and Spanish, then the opening of Rashomon before and after justifying, and some of its dialogue with the brackets set tight: `stet run demo/main.stet > ruby.svg`.
+
+## What you get back
+A `Line` has its `width`, its `spacing` if it's justified, and its placed `clusters`, which are the paragraph's `start..end()`. Its `base_tier()` and `reading_tier()` list the glyphs to draw, each with its `text`, its `width` and its position `x`.
+
+A position is a distance from the line's start, with no height. So you choose the two baselines, and it serves for vertical text too. It's negative for a character whose blank is trimmed.
+
+If text that can't be split is wider than a line, `lay_out` fails with `TooWide`, which names the first such clusters and the width that they need. Later text may need more. That width can be too large for a length, so test it with `Length.of` before you try again with it.
+
+## All of the options
 | A base character's `Class` | Default | Meaning |
 |-|-|-|
-| `overhang_start`, `overhang_end` | 0 | How far a neighbor's reading may lean over that side |
+| `overhang_start`, `overhang_end` | 0 | How far a neighbor's reading may lean over that side, up to the character's width |
 | `may_begin_line`, `may_end_line` | true | Whether a line may break before it, or after it |
 | `may_hang` | false | Whether it may pass the line's end when it has no reading, as a space or a comma might |
 | `hangs_only_when_it_must` | false | If it may hang, whether justifying keeps it inside the line when it fits there, as with a comma |
@@ -54,13 +116,12 @@ Lengths are whole numbers from 0 to 2^32 - 1, in a unit that you choose, such as
 | `is_justified` | false | Whether to make every line but the last flush at both ends |
 | `max_spacing` | none | The most spacing that a justified line may have. One that needs more is left unjustified |
 
+A first use needs no more than that. The next four sections have the fine points.
+
+## Commas and spaces
 Two rules may call for care when you give out classes:
 - Any number of characters may hang at a line's end. To keep a row of commas from all hanging, let only the last of them hang.
 - Only the two characters beside a break decide it. So give a space after an opening bracket, or at a paragraph's start, a class that can't end a line. Otherwise a line could end with the bracket and its space, or hold nothing but the space. The space then has to fit on a line with what follows it.
-
-A `Line` has its `width`, its `spacing` if it's justified, and its placed `clusters`, which are the paragraph's `start..end()`. If text that can't be split is wider than a line, `lay_out` fails with `TooWide`, which names the first such clusters and the width that they need. Later text may need more. That width can be too large for a length, so test it with `Length.of` before you try again with it.
-
-demo/main.stet prints an SVG of Japanese, Chinese and Spanish, then the opening of Rashomon before and after justifying, and some of its dialogue with the brackets set tight: `stet run demo/main.stet > ruby.svg`. bench/main.stet times paragraphs of a million clusters, which take under a second each, or up to about two if they're justified.
 
 ## Justifying
 With `Rules { is_justified: true }`, every line but the paragraph's last is widened until it's flush, including one that ends in a forced break. Breaks and refusals stay as they are.
@@ -88,7 +149,7 @@ The first half of a full-width opening bracket is blank, so a line that begins w
 | 川「山」 | 川0 「20 山40 」60 | 80 |
 | 「山」 as one word, under five reading glyphs | 「-5 山15 」35 | 55 |
 
-- **Where.** Every line is trimmed, including the first, the last and one after a forced break. Only its first character is, whether that stands alone or begins a word. Anywhere else, a blank changes nothing.
+- **Where.** Every line is trimmed, including the first, the last and one after a forced break. Only its first character is, whether that stands alone or begins a word, and even if it's all blank or has no width. Anywhere else, including in a reading, a blank changes nothing.
 - **How much.** A blank beyond the character's width counts as that width. Any base character may have one, so a space that's all blank vanishes at a line's start. A space that indents a paragraph needs a class with no blank.
 - **The room is real.** It counts when lines are filled and justified, and when text is refused. A line's `width`, and the one in `TooWide`, are still measured from the line's start.
 - **Readings stay inside the line, and centered.** A cluster moves back only until its reading starts at 0, as in the last row. So a first character keeps some or all of its blank if its own reading reaches over that blank.
@@ -104,7 +165,7 @@ Pasted text often has a character of no width, such as a zero-width space, shown
 Leave such a character out, or give it `Class { may_hang: true, may_begin_line: false, may_stretch_before: false }`. A line may still break or stretch after it. So where it follows a character that forbids that, such as an opening bracket, give it that character's `may_end_line` and `may_stretch_after` too.
 
 ## What's proved
-The files in promises/ define the terms, and proved.stet has what follows from them.
+The claims are in ruby.stet, and proved.stet has what follows from them. promises/ defines their terms, beginning with `is_well_set` in promises/lines.stet. The rest of the code that runs is in layout/, and lemmas/ only helps the proofs.
 
 `plain`, `per_character` and `whole_word` keep every character, in order, and give each base just the reading and the alignment that you gave it.
 
@@ -141,7 +202,7 @@ And of justifying:
 ## What's only tested, or checked at run time
 - The examples above, the defaults for `Class` and `Rules`, the advice on commas, spaces and characters of no width, and the wording of `TooWide`'s message are only tested.
 - As a check on the claims themselves, tests compare whole layouts and refusals with a slow model, on paragraphs of up to 120 clusters, with lines of 15 to 50 and more, long words, and long runs with no break. The model justifies by raising one gap by one unit at a time.
-- Speed and memory aren't proved. Tests lay out 300,000 glyphs within their time limit, as short lines, as one line, as one word and as a run that hangs. test/million.stet justifies a million clusters with the largest lengths.
-- A length that's out of range, an empty base, or the wrong number of readings for `per_character` is the caller's mistake. It's checked at run time and panics, and a test makes each mistake. `Length.of(n)` tests a number from outside.
+- Speed and memory aren't proved. bench/main.stet times paragraphs of a million clusters, which take under a second each, or up to about two if they're justified. Tests lay out 300,000 glyphs within their time limit, as short lines, as one line, as one word and as a run that hangs. test/million.stet justifies a million clusters with the largest lengths.
+- A length that's out of range, an empty base, or the wrong number of readings for `per_character` is the caller's mistake. It's checked at run time and panics, and a test makes each mistake.
 - What `stet prove` says of a caller that forbids panics is tested by test/caller.sh.
 - Beyond two billion glyphs, a position could overflow. That's checked at run time, and panics.
