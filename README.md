@@ -126,7 +126,7 @@ Two rules may call for care when you give out classes:
 ## Justifying
 With `Rules { is_justified: true }`, every line but the paragraph's last is widened until it's flush, including one that ends in a forced break. Breaks and refusals stay as they are.
 
-The tightest gaps widen first, so space that a long reading already needed counts toward its gap. Here's the first line of 東京の空山, with the readings and classes above. The hole of 5 before 京 only grows once the other gaps have caught up.
+The tightest gaps widen first, so space that a long reading already needed counts toward its gap. Here's the first line of 東京の空山, with the first example's readings and classes. The hole of 5 before 京 only grows once the other gaps have caught up.
 
 | Line width | Bases | `spacing` |
 |-|-|-|
